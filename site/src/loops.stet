@@ -1,0 +1,58 @@
+// Comparing two rows as loops, which have no beginning.
+import ./pattern { Row }
+
+// The same loop, begun `start` beats later.
+pub fn turned(row: Row, start: Size) -> Row {
+  require start < row.size
+
+  row[start..] + row[..start]
+}
+
+// The first beat of `original` from which it reads as `answer`, if there is one.
+pub fn starting_point(answer: Row, original: Row) -> Size? {
+  // An answer is accepted wherever in the loop it starts, and nothing else is.
+  claim (result is not none)
+    == any cut in 0..original.size { answer == original[cut..] + original[..cut] }
+  claim if result is some(cut) {
+    cut < original.size and answer == original[cut..] + original[..cut]
+  }
+
+  // Nobody is applauded for a row that's of another length, or that needs more or fewer objects.
+  claim if result is not none {
+    answer.size == original.size and answer.sum() == original.sum()
+  }
+
+  for start in 0..original.size {
+    if answer == turned(original, start) { return start }
+  }
+
+  none
+}
+
+pub fn is_same_loop(answer: Row, original: Row) -> Bool {
+  starting_point(answer, original) is not none
+}
+
+// Whether the row is a shorter loop written out several times, as 4 2 4 2 is.
+pub fn repeats_itself(row: Row) -> Bool {
+  any start in 1..row.size { turned(row, start) == row }
+}
+
+// The number of beats on which the two rows have the same height.
+pub fn throws_in_common(first: Row, second: Row) -> Int {
+  var count = 0
+  for beat, height in first {
+    if second.get(beat) == height { count += 1 }
+  }
+
+  count
+}
+
+// `original`, begun at the point where it's most like `answer`.
+pub fn lined_up(original: Row, answer: Row) -> Row {
+  turns = List.filled_by(original.size, start => turned(original, start))
+  turns.min_by(turn => -throws_in_common(answer, turn)) else panic("a row is never empty")
+}
+
+// A row as jugglers write it, such as "5 3 1".
+pub fn spelled(row: Row) -> Text { row.map(height => "{height}").join(" ") }
