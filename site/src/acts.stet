@@ -1,0 +1,57 @@
+// The evening's program, and how each act's pattern is made up.
+import random { Rng }
+import ./loops
+import ./pattern { Height, Pattern, Row }
+
+// How much help the juggler gives while she performs.
+pub table Help | promise: Str {
+  called       | "She calls out each throw."
+  traced       | "She keeps quiet, but each throw leaves a colored trail."
+  bare         | "No calls and no trails. Watch which line each throw reaches."
+}
+
+pub type LoopLength = Int where 2 <= it <= 5
+
+pub table Act | numeral: Str | title: Str | objects: Height | beats: LoopLength | lowest: Height
+    | highest: Height | help: Help {
+  opener    | "I"    | "The Curtain-Raiser"      | 3 | 2 | 1 | 5 | :called
+  waltz     | "II"   | "The Greengrocer's Waltz" | 3 | 3 | 1 | 5 | :called
+  mime      | "III"  | "Not a Word"              | 3 | 3 | 1 | 6 | :traced
+  four_step | "IV"   | "The Four-Step"           | 3 | 4 | 0 | 6 | :traced
+  handful   | "V"    | "A Proper Handful"        | 4 | 4 | 1 | 7 | :traced
+  no_net    | "VI"   | "Without a Net"           | 3 | 3 | 0 | 7 | :bare
+  jumble    | "VII"  | "The Jumble Sale"         | 4 | 5 | 0 | 7 | :traced
+  finale    | "VIII" | "The Grand Finale"        | 5 | 4 | 1 | 7 | :bare
+}
+
+pub fn Act.next(self) -> Act? { Act.all.get(Int(self) + 1) }
+
+const trades_in_a_shuffle = 60
+const max_shuffles = 200
+
+// Makes up a pattern for the act. It keeps shuffling to avoid one that's a shorter loop in
+// disguise, or that's the one which the player has just seen.
+pub fn Act.compose(self, just_seen: Row?, edit rng: Rng) -> Pattern {
+  claim result.throws.sum() == @objects * result.throws.size
+  claim result.objects == @objects and result.throws.size == @beats
+
+  var composed = Pattern.plain(@objects, @beats)
+  for _ in 0..max_shuffles {
+    @shuffle(edit composed, edit rng)
+    is_stale = just_seen is some(seen) and loops.is_same_loop(composed.throws, seen)
+    if not is_stale and not loops.repeats_itself(composed.throws) { break }
+  }
+
+  composed
+}
+
+fn Act.shuffle(self, edit composed: Pattern, edit rng: Rng) {
+  claim composed.objects == old composed.objects
+    and composed.throws.size == old composed.throws.size
+
+  for _ in 0..trades_in_a_shuffle {
+    beat = rng.below(@beats)
+    gap = 1 + rng.below(@beats - 1)
+    composed.trade_landings(beat, gap, @lowest, @highest)
+  }
+}
