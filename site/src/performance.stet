@@ -1,0 +1,115 @@
+// What happens, beat by beat, when someone tries to juggle a row with a given number of objects.
+// Both jugglers are played by this code, so neither is favored.
+import ./pattern { Height, Row, height_on, max_height, never_collides }
+
+pub type Whereabouts =
+  // The audience tosses it up, to reach a hand on this beat.
+  | offered(due: Size)
+  // The row has no room for it, but the audience tosses it up anyway.
+  | spare(due: Size)
+  | thrown(beat: Size, height: Height)
+  // It reached a hand on this beat, and wasn't caught.
+  | fallen(beat: Size)
+
+// What became of one beat. An object is named by its place in `Performance.objects`.
+pub type Outcome =
+  | rested
+  | threw(height: Height)
+  | collided(first: Size, second: Size)
+  | dropped(object: Size)
+  | empty_handed
+
+// The beat on which the object next reaches a hand, if it ever does.
+fn Whereabouts.arrival(self) -> Int? {
+  match self {
+    :offered(due) => due
+    :thrown(beat, height) => beat + height
+    :spare(_) | :fallen(_) => none
+  }
+}
+
+pub type Performance {
+  pub readonly throws: Row,
+  pub readonly objects: List<Whereabouts>,
+  pub readonly next_beat: Size = 0,
+}
+  claim every object in @objects { follows_row(object, @throws, @next_beat) }
+  // If the row can be juggled, nothing falls and no two objects reach a hand together.
+  claim if never_collides(@throws) {
+    every object in @objects { object is not :fallen(_) }
+  }
+  claim if never_collides(@throws) { arrive_apart(@objects) }
+
+spec fn follows_row(object: Whereabouts, throws: Row, next_beat: Size) -> Bool {
+  match object {
+    :offered(due) => needs_offering(throws, due)
+    :thrown(beat, height) => beat < next_beat and height > 0 and height == height_on(throws, beat)
+    :spare(_) | :fallen(_) => true
+  }
+}
+
+spec fn arrive_apart(objects: [Whereabouts]) -> Bool {
+  every i, first in objects {
+    every j, second in objects {
+      i == j or first.arrival() is none or first.arrival() != second.arrival()
+    }
+  }
+}
+
+// Whether the beat calls for a throw, and no earlier throw comes down in time for it.
+fn needs_offering(throws: Row, beat: Size) -> Bool {
+  height_on(throws, beat) > 0
+    and every earlier in 0..beat { earlier + height_on(throws, earlier) != beat }
+}
+
+// The juggler starts with empty hands, and the audience fills each gap until it runs out of
+// objects.
+pub fn Performance.new(throws: Row, object_count: Height) -> Performance {
+  claim result.throws == throws and result.objects.size == object_count
+
+  // Once the highest throw is down, a row has a gap in every turn or else in none.
+  last_chance = max_height + throws.size * object_count
+  var objects = List<Whereabouts>()
+  for beat in 0..last_chance {
+    invariant arrive_apart(objects)
+    invariant every object in objects {
+      object is :offered(due) and due < beat and needs_offering(throws, due)
+    }
+
+    if objects.size < object_count and needs_offering(throws, beat) { objects.push(:offered(beat)) }
+  }
+
+  while objects.size < object_count {
+    invariant arrive_apart(objects)
+
+    objects.push(:spare(max_height + objects.size))
+  }
+
+  Performance { throws, objects }
+}
+
+// Plays the next beat.
+pub fn Performance.step(edit self) -> Outcome {
+  claim @objects.size == old @objects.size and @throws == old @throws
+  claim if result is :threw(height) { height == height_on(@throws, old @next_beat) }
+  claim if never_collides(@throws) { result is not (:collided(_, _) | :dropped(_)) }
+
+  beat = @next_beat
+  outcome = outcome_of(@objects, beat, height_on(@throws, beat))
+  fate: Whereabouts = if outcome is :threw(height) { :thrown(beat, height) } else { :fallen(beat) }
+  @objects = @objects.map(object => if object.arrival() == beat { fate } else { object })
+  @next_beat += 1
+  outcome
+}
+
+fn outcome_of(objects: [Whereabouts], beat: Size, height: Height) -> Outcome {
+  first = objects.find_where(object => object.arrival() == beat) else {
+    return if height == 0 { :rested } else { :empty_handed }
+  }
+
+  if objects.find_last_where(object => object.arrival() == beat) is some(last) and last != first {
+    return :collided(first, last)
+  }
+
+  if height == 0 { :dropped(first) } else { :threw(height) }
+}
