@@ -1,0 +1,49 @@
+// Finding what goes wrong with a row, by playing it through ahead of time.
+import ./pattern { Height, Row, max_height }
+import ./performance { Outcome, Performance }
+import ./props { Prop }
+
+pub type Trouble =
+  | collision(beat: Size, first: Size, second: Size)
+  | drop(beat: Size, object: Size)
+  | empty_hand(beat: Size)
+  | spare(beat: Size, object: Size)
+
+pub fn Trouble.beat(self) -> Size {
+  match self {
+    :collision(beat, _, _) | :drop(beat, _) | :empty_hand(beat) | :spare(beat, _) => beat
+  }
+}
+
+// The first fall, since that's what an audience remembers, or else the first of anything amiss.
+pub fn find(throws: Row, object_count: Height) -> Trouble? {
+  var performance = Performance(throws, object_count)
+  for object, whereabouts in performance.objects {
+    if whereabouts is :spare(due) { return :spare(due, object) }
+  }
+
+  // This is long enough for every object to come in, and then to visit each beat of the loop.
+  beats = max_height + throws.size * (object_count + max_height)
+  var first_gap: Trouble? = none
+  for beat in 0..=beats {
+    match performance.step() {
+      :collided(first, second) => return :collision(beat, first, second)
+      :dropped(object) => return :drop(beat, object)
+      :empty_handed => if first_gap is none { first_gap = :empty_hand(beat) }
+      :rested | :threw(_) => {}
+    }
+  }
+
+  first_gap
+}
+
+// People count beats from 1.
+pub fn Trouble.told(self, offerings: [Prop]) -> Text {
+  match self {
+    :collision(beat, first, second) => "On beat {beat + 1}, the {offerings[first].noun} and the {offerings[second].noun} come down in the same hand."
+    :drop(beat, object) =>
+      "On beat {beat + 1} his hand is resting, so he drops the {offerings[object].noun}."
+    :empty_hand(beat) => "On beat {beat + 1} he has a throw to make, and nothing to throw."
+    :spare(_, object) => "Those throws leave him no hand free for the {offerings[object].noun}."
+  }
+}
