@@ -1,0 +1,63 @@
+// A performance with a clock, so that it can be drawn between its beats.
+import ./pattern { Height, Row }
+import ./performance { Outcome, Performance }
+import ./trouble { Trouble }
+
+// The beats before the first throw, in which the curtain rises and the audience takes aim.
+const lead_in = 3.0
+const beats_of_embarrassment = 10
+
+pub type Performer {
+  pub readonly performance: Performance,
+  pub readonly trouble: Trouble?,
+  // In beats since the first one.
+  pub readonly time: F64 = -lead_in,
+  pub readonly latest: Outcome? = none,
+}
+
+pub fn Performer.new(throws: Row, object_count: Height) -> Performer {
+  Performer {
+    performance: Performance(throws, object_count),
+    trouble: trouble.find(throws, object_count),
+  }
+}
+
+// Lets time pass, and returns what happened in it. A while after coming to grief, the performer
+// starts over, so that the player can see it again.
+pub fn Performer.advance(edit self, beats: F64) -> List<Outcome> {
+  @time += beats
+  if @trouble is some(grief) and @time >= F64(grief.beat() + beats_of_embarrassment) {
+    @performance = Performance(@performance.throws, @performance.objects.size)
+    @time = @time.floor_mod(1.0) - lead_in
+    @latest = none
+  }
+
+  var outcomes = List<Outcome>()
+  while F64(@performance.next_beat) <= @time {
+    outcome = @performance.step()
+    @latest = outcome
+    outcomes.push(outcome)
+  }
+
+  outcomes
+}
+
+// The place in the row of the throw that's being made.
+pub fn Performer.place(self) -> Int? {
+  if @performance.next_beat == 0 { return none }
+  (@performance.next_beat - 1) % @performance.throws.size
+}
+
+test "each beat is played once, however the frames fall" {
+  var performer = Performer([5, 3, 1], 3)
+  expect performer.advance(2.5) == [] and performer.place() is none
+  expect performer.advance(0.5) == [:threw(5)]
+  expect performer.advance(2.5) == [:threw(3), :threw(1)] and performer.place() == 2
+}
+
+test "only a performer in trouble starts over" {
+  var steady = Performer([3], 3), clumsy = Performer([4, 3, 2], 3)
+  _ = steady.advance(17.0)
+  _ = clumsy.advance(17.0)
+  expect steady.time == 14.0 and clumsy.time == -3.0
+}
