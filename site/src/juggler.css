@@ -1,0 +1,6 @@
+.trail {
+  fill: none;
+  stroke: var(--tint);
+  stroke-width: 5;
+  opacity: 0.85;
+}
