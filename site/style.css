@@ -4,6 +4,7 @@
 
 :root {
   --font-heading: "Iowan Old Style", "Palatino Linotype", Palatino, Georgia, "Liberation Serif", serif;
+  --font-size: 1rem;
   --night: #170c14;
   --backdrop: #1a1c3d;
   --gold: #e8b84e;
@@ -26,3 +27,15 @@ body {
 .height-5 { --tint: #5fd4f0 }
 .height-6 { --tint: #a5a4ff }
 .height-7 { --tint: #f79af0 }
+
+/* The wording that every card shares. */
+hgroup { text-align: center }
+h2 { margin: 0; font: 700 1.7rem/1.15 var(--font-heading) }
+p { margin: 0 }
+
+.kicker { color: var(--velvet); font-size: 0.75rem; font-weight: 700; letter-spacing: 0.1em; text-transform: uppercase }
+.lead { font: 700 1.3rem/1.25 var(--font-heading); text-align: center; text-wrap: balance }
+.aside { color: #66504a; text-align: center; text-wrap: balance }
+
+.actions { display: flex; flex-wrap: wrap; gap: 0.5rem; margin-top: auto }
+.actions button { flex: 1 1 auto; min-height: 2.9rem; font-size: 1rem }

@@ -26,6 +26,9 @@ pub table Act | numeral: Str | title: Str | objects: Height | beats: LoopLength 
 
 pub fn Act.next(self) -> Act? { Act.all.get(Int(self) + 1) }
 
+// Time enough to take in the offerings, and then to go round the loop at least five times.
+pub fn Act.beats_on_stage(self) -> Int { 12 + 5 * @beats }
+
 const trades_in_a_shuffle = 60
 const max_shuffles = 200
 

@@ -1,24 +1,15 @@
-import ./juggler { Juggler }
-import ./performer { Performer }
-
-var madame = Performer([5, 3, 1], 3)
-
-task keep_time {
-  var last_frame = await Window.next_frame()
-  loop {
-    now = await Window.next_frame()
-    _ = @madame.advance(min(now - last_frame, 250.0) / 600.0)
-    last_frame = now
-  }
-}
+import ./playbill { Playbill }
+import ./stage { Stage }
+import ./tempo
 
 view Page() {
-  <svg viewBox="-400 0 800 700" width="800" role="img" aria-label="A juggler">
-    <Juggler
-      artist={:madame}
-      performer={@madame}
-      offerings={[:shoe, :turnip, :teapot]}
-      has_trails={true}
-    />
-  </svg>
+  <main class="light">
+    <header class="marquee">
+      <h1>"Call the Juggler’s Throws"</h1>
+    </header>
+    <div class="house">
+      <div class="stage-frame"><Stage/></div>
+      <section class="playbill"><Playbill/></section>
+    </div>
+  </main>
 }

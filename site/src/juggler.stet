@@ -40,3 +40,16 @@ view Trails(performer: Performer) {
     }
   }
 }
+
+// The height of the latest throw, in a speech bubble. It swells on each beat, so that two equal
+// throws read as two.
+pub view Call(performer: Performer) {
+  place = performer.place() else return
+  height = performer.performance.throws[place]
+  swell = min(0.6 + 3.0 * performer.time.floor_mod(1.0), 1.0)
+
+  <g class="call height-{height}" transform="translate(190 372) scale({swell})">
+    <path d="M-30 10 L-58 30 L-20 25 A32 32 0 1 0 -30 10"/>
+    <text>{height}</text>
+  </g>
+}

@@ -10,7 +10,7 @@ pub table Prop | noun: Str     | article: Str {
   umbrella     | "umbrella"    | "an"
   cheese       | "cheese"      | "some"
   clock        | "alarm clock" | "an"
-  teeth        | "false teeth" | "somebody's"
+  teeth        | "false teeth" | "somebody’s"
   cactus       | "cactus"      | "a"
   sock         | "odd sock"    | "an"
   loaf         | "stale loaf"  | "a"

@@ -1,0 +1,59 @@
+// The card beside the stage, which says what's going on and what to do next.
+import ./prop_art { PropArt }
+import ./props
+import ./show
+
+pub view Playbill() {
+  live act = show.round.act
+
+  <hgroup>
+    <p class="kicker">"Act {@act.numeral} · {@act.objects} objects · a loop of {@act.beats}"</p>
+    <h2>{@act.title}</h2>
+  </hgroup>
+  match show.round.phase {
+    :ready => <Introduction/>
+    :watching => <Watching/>
+    else => <button on.click={show.watch()}>"Watch again"</button>
+  }
+}
+
+view Introduction() {
+  <Offerings/>
+  <ol class="steps">
+    <li>
+      <b>"Watch."</b>
+      " Madame Parabola repeats {show.round.act.beats} throws. A throw’s number is how many beats pass before that object is thrown again."
+    </li>
+    <li>
+      <b>"Remember."</b>
+      " The curtain drops, and you set an arc to each height. Start anywhere in the loop."
+    </li>
+    <li><b>"Stand back."</b> " Wilf, her understudy, juggles exactly what you tell him."</li>
+  </ol>
+  <footer class="actions">
+    <button class="primary" id="start" on.click={show.watch()}>"Start the act"</button>
+  </footer>
+}
+
+view Watching() {
+  <Offerings/>
+  <p class="lead">"Find the {show.round.act.beats} throws that repeat."</p>
+  <p class="aside">{show.round.act.help.promise}</p>
+  <label class="countdown">
+    "The curtain is about to drop…" <progress max="1" value={1.0 - show.time_used}></progress>
+  </label>
+  <footer class="actions">
+    <button class="primary" autofocus on.click={show.drop_curtain()}>"I’ve got it"</button>
+  </footer>
+}
+
+view Offerings() {
+  <figure class="offerings">
+    <div aria-hidden="true">
+      for prop in show.round.offerings {
+        <svg viewBox="-42 -42 84 84"><PropArt prop={prop}/></svg>
+      }
+    </div>
+    <figcaption>"The audience offers {props.listed(show.round.offerings)}."</figcaption>
+  </figure>
+}

@@ -1,0 +1,36 @@
+// The state of the show: the round that's being played, and who is on stage.
+import random
+import ./acts { Act }
+import ./pattern { Row }
+import ./performer { Performer }
+import ./round { Round }
+
+pub var round = deal(:opener, none)
+pub var madame = warming_up(:opener)
+
+// How much of her time on stage has gone, from 0 to 1.
+pub live time_used = max(@madame.time, 0.0) / F64(@round.act.beats_on_stage())
+
+fn deal(act: Act, just_seen: Row?) -> Round {
+  var rng = random.new(Random.below(1 << 48))
+  Round(act, just_seen, edit rng)
+}
+
+// She warms up with level throws, which give nothing away, and is already under way.
+fn warming_up(act: Act) -> Performer {
+  var performer = Performer([act.objects], act.objects)
+  _ = performer.advance(10.0)
+  performer
+}
+
+pub fn watch() {
+  @round.watch()
+  @madame = Performer(@round.pattern.throws, @round.pattern.objects)
+}
+
+pub fn drop_curtain() { @round.drop_curtain() }
+
+pub fn advance(beats: F64) {
+  _ = @madame.advance(beats)
+  if @round.phase == :watching and @time_used >= 1.0 { drop_curtain() }
+}
