@@ -37,5 +37,5 @@ p { margin: 0 }
 .lead { font: 700 1.3rem/1.25 var(--font-heading); text-align: center; text-wrap: balance }
 .aside { color: #66504a; text-align: center; text-wrap: balance }
 
-.actions { display: flex; flex-wrap: wrap; gap: 0.5rem; margin-top: auto }
+.actions { display: flex; flex-wrap: wrap; gap: 0.5rem; margin-top: auto; padding: 0; border: 0 }
 .actions button { flex: 1 1 auto; min-height: 2.9rem; font-size: 1rem }

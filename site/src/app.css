@@ -22,6 +22,7 @@ h1 {
 .stage-frame { position: relative; align-self: start }
 
 .playbill {
+  position: relative;
   display: flex;
   flex-direction: column;
   gap: 0.85rem;

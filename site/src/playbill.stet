@@ -1,6 +1,7 @@
 // The card beside the stage, which says what's going on and what to do next.
 import ./prop_art { PropArt }
 import ./props
+import ./recall { Recall }
 import ./show
 
 pub view Playbill() {
@@ -13,7 +14,9 @@ pub view Playbill() {
   match show.round.phase {
     :ready => <Introduction/>
     :watching => <Watching/>
-    else => <button on.click={show.watch()}>"Watch again"</button>
+    :recalling => <Recall/>
+    :solved => <p class="lead">"Bravo!"</p>
+    :missed | :revealed => <p class="lead">"Not quite."</p>
   }
 }
 

@@ -1,7 +1,7 @@
 // The state of the show: the round that's being played, and who is on stage.
 import random
 import ./acts { Act }
-import ./pattern { Row }
+import ./pattern { Height, Row }
 import ./performer { Performer }
 import ./round { Round }
 
@@ -29,6 +29,10 @@ pub fn watch() {
 }
 
 pub fn drop_curtain() { @round.drop_curtain() }
+
+pub fn set_throw(beat: Size, height: Height) { @round.set_throw(beat, height) }
+
+pub fn submit() { @round.submit() }
 
 pub fn advance(beats: F64) {
   _ = @madame.advance(beats)

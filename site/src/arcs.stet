@@ -1,0 +1,71 @@
+// The row of arcs that the player sets. Each is drawn under one of the browser's own sliders, which
+// takes care of dragging, touch and the arrow keys.
+import ./pattern { Height, Row, max_height }
+
+pub data Setting { beat: Size, height: Height }
+
+pub view Arcs(row: Row, on.set: Setting, takes_focus: Bool = false) {
+  // A digit sets its arc and moves on, so that a whole row can be typed.
+  fn type_digit(beat: Size, event: KeyEvent) {
+    if event.ctrl or event.meta or event.alt { return }
+    digit = event.key.to_int() else return
+    height = Height.of(digit) else return
+    on.set(Setting { beat, height })
+    Window.focus("throw-{(beat + 1) % row.size}")
+  }
+
+  <div class="arcs" role="group" aria-label="Throw heights">
+    <div class="scale" aria-hidden="true">
+      for height in 0..=max_height {
+        <span class="height-{height}">{height}</span>
+      }
+    </div>
+    for beat, height in row key beat {
+      <div class="arc height-{height}">
+        <svg viewBox="0 -7.5 10 8" preserveAspectRatio="none" aria-hidden="true">
+          <path d="M 0.5 0 Q 5 {-2 * height} 9.5 0"/>
+        </svg>
+        <input
+          type="range"
+          id="throw-{beat}"
+          aria-label="Throw {beat + 1}"
+          min="0"
+          max={max_height}
+          value={height}
+          autofocus={takes_focus and beat == 0}
+          on.input={on.set(Setting { beat, height: value })}
+          on.keydown={type_digit(beat, event)}
+        />
+        <span class="knob" style.bottom="{F64(height) * 12.5}%" aria-hidden="true">{height}</span>
+      </div>
+    }
+  </div>
+}
+
+// The row's average, exactly, such as "3" or "3⅓".
+pub fn average(row: Row) -> Text {
+  whole = row.sum() / row.size
+  left_over = row.sum() % row.size
+  if left_over == 0 { return "{whole}" }
+  common = left_over.gcd(row.size)
+  part = fraction(left_over / common, row.size / common)
+  if whole == 0 { part } else { "{whole}{part}" }
+}
+
+fn fraction(numerator: Int, denominator: Int) -> Text {
+  match (numerator, denominator) {
+    (1, 2) => "½"
+    (1, 3) => "⅓"
+    (2, 3) => "⅔"
+    (1, 4) => "¼"
+    (3, 4) => "¾"
+    (1, 5) => "⅕"
+    (2, 5) => "⅖"
+    (3, 5) => "⅗"
+    (4, 5) => "⅘"
+    else => " {numerator}/{denominator}"
+  }
+}
+
+expect average([5, 3, 1]) == "3" and average([4, 3, 3]) == "3⅓" and average([0, 0]) == "0"
+expect average([4, 4, 3, 3]) == "3½" and average([3, 0, 0, 0, 0]) == "⅗"

@@ -1,0 +1,60 @@
+// What a player does and sees, for the page tests.
+import test_tabs { BrowserTab, css, open_tab, wait }
+
+pub const beat = 600ms
+
+pub fn take_a_seat() -> BrowserTab {
+  tab = open_tab("/")
+  tab.set_frame_rate(10)
+  tab
+}
+
+// How far down the stage an object is drawn.
+pub fn level_of(tab: BrowserTab, artist: Str, object: Int) -> F64 {
+  transform = tab.attribute(css(".juggler-{artist} .object-{object}"), "transform")
+    else panic("it isn't placed")
+  transform.cut(')').0.cut(' ').1?.to_float() else panic("it has no y")
+}
+
+// The object that's being carried, which dips just below the level of the catches.
+fn in_hand(tab: BrowserTab, artist: Str) -> Int? {
+  for object in 0..tab.count(css(".juggler-{artist} .object")) {
+    if 470.0 < level_of(tab, artist, object) <= 490.0 { return object }
+  }
+
+  none
+}
+
+// Watches a juggler who has just come on, and counts the beats until each object is thrown again.
+pub fn count_throws(tab: BrowserTab, artist: Str, beats: Int) -> List<Int> {
+  wait(beat * 2 + 200ms)
+  var held = List<Int?>()
+  for _ in 0..beats + 7 {
+    wait(beat)
+    held.push(in_hand(tab, artist))
+  }
+
+  List.filled_by(beats, at => {
+    if held[at] is none { return 0 }
+    1 + (held[at + 1..].find(held[at]) else panic("it was never thrown again"))
+  })
+}
+
+// Starts the act, learns its pattern by eye, and drops the curtain.
+pub fn study(tab: BrowserTab, beats: Int) -> List<Int> {
+  tab.click("Start the act")
+  throws = count_throws(tab, "madame", beats)
+  tab.click("I’ve got it")
+  throws
+}
+
+pub fn set_arcs(tab: BrowserTab, throws: [Int]) {
+  for at, height in throws { tab.type("Throw {at + 1}", "{height}") }
+}
+
+pub fn answer(tab: BrowserTab, throws: [Int]) {
+  set_arcs(tab, throws)
+  tab.click("Send Wilf on")
+}
+
+pub fn written(throws: [Int]) -> List<Text> { throws.map(height => "{height}") }

@@ -1,0 +1,55 @@
+import test_tabs { css }
+import ./player
+
+with test_tabs
+
+test "the arcs start level, and show what's set and its average" {
+  tab = player.take_a_seat()
+  _ = player.study(tab, 2)
+  expect tab.texts(css(".knob")) == ["3", "3"]
+  expect tab.texts(css(".average")) == ["Your throws average 3, just right for 3 objects."]
+  player.set_arcs(tab, [7, 2])
+  expect tab.texts(css(".knob")) == ["7", "2"]
+  expect tab.attribute(css(".arc.height-7 path"), "d") == "M 0.5 0 Q 5 -14 9.5 0"
+  expect tab.texts(css(".average")) == ["Your throws average 4½, but 3 objects need 3."]
+}
+
+test "a row can be typed, and keys that aren't heights are passed over" {
+  tab = player.take_a_seat()
+  _ = player.study(tab, 2)
+  for key in ["6", "9", "x", "ctrl+2", "0"] { tab.press(key) }
+  expect tab.texts(css(".knob")) == ["6", "0"] and tab.is_focused("Throw 1")
+}
+
+test "an arc follows the pointer, and stops at the top" {
+  tab = player.take_a_seat()
+  tab.click("Start the act")
+  tab.click("I’ve got it")
+  box = tab.bounding_box("Throw 2")
+  rung = box.height / 8.0
+  tab.point_at("Throw 2", box.width / 2.0, rung * 4.5)
+  tab.pointer_down()
+  tab.point_at("Throw 2", box.width / 2.0, rung * 6.5)
+  expect tab.texts(css(".knob")) == ["3", "1"]
+  tab.point_at("Throw 2", box.width / 2.0, -30.0)
+  tab.pointer_up()
+  expect tab.texts(css(".knob")) == ["3", "7"]
+}
+
+test "what she juggled is accepted, from either starting point" {
+  tab = player.take_a_seat()
+  throws = player.study(tab, 2)
+  start = each(0, 1)
+  player.answer(tab, throws[start..] + throws[..start])
+  expect tab.is_visible("Bravo!")
+}
+
+test "a peek shows the same pattern, and keeps the arcs as they were" {
+  tab = player.take_a_seat()
+  throws = player.study(tab, 2)
+  player.set_arcs(tab, [6])
+  tab.click("Peek (costs a rose)")
+  expect player.count_throws(tab, "madame", 2) == throws
+  tab.click("I’ve got it")
+  expect tab.texts(css(".knob")) == ["6", "3"]
+}
