@@ -11,7 +11,7 @@ pub data Pose { at: Point, degrees: F64 = 0.0 }
 
 const hand_level = 470.0
 const floor_level = 580.0
-const top_of_hat = Point { x: 0.0, y: 325.0 }
+pub const top_of_hat = Point { x: 0.0, y: 325.0 }
 
 // An object is caught on its beat, and carried inward for this long before it's let go.
 const dwell = 0.5

@@ -3,6 +3,7 @@ import ./prop_art { PropArt }
 import ./props
 import ./recall { Recall }
 import ./show
+import ./verdict { Verdict }
 
 pub view Playbill() {
   live act = show.round.act
@@ -15,8 +16,7 @@ pub view Playbill() {
     :ready => <Introduction/>
     :watching => <Watching/>
     :recalling => <Recall/>
-    :solved => <p class="lead">"Bravo!"</p>
-    :missed | :revealed => <p class="lead">"Not quite."</p>
+    :missed | :solved | :revealed => <Verdict/>
   }
 }
 

@@ -7,6 +7,7 @@ import ./round { Round }
 
 pub var round = deal(:opener, none)
 pub var madame = warming_up(:opener)
+pub var wilf: Performer? = none
 
 // How much of her time on stage has gone, from 0 to 1.
 pub live time_used = max(@madame.time, 0.0) / F64(@round.act.beats_on_stage())
@@ -23,18 +24,36 @@ fn warming_up(act: Act) -> Performer {
   performer
 }
 
+pub fn begin(act: Act) {
+  @round = deal(act, @round.pattern.throws)
+  @madame = warming_up(act)
+  @wilf = none
+}
+
+fn cue_madame() {
+  @madame = Performer(@round.pattern.throws, @round.pattern.objects)
+}
+
 pub fn watch() {
   @round.watch()
-  @madame = Performer(@round.pattern.throws, @round.pattern.objects)
+  cue_madame()
+  @wilf = none
 }
 
 pub fn drop_curtain() { @round.drop_curtain() }
 
 pub fn set_throw(beat: Size, height: Height) { @round.set_throw(beat, height) }
 
-pub fn submit() { @round.submit() }
+pub fn submit() {
+  @round.submit()
+  cue_madame()
+  @wilf = Performer(@round.answer, @round.pattern.objects)
+}
+
+pub fn give_up() { @round.give_up() }
 
 pub fn advance(beats: F64) {
   _ = @madame.advance(beats)
+  if edit @wilf is some(wilf) { _ = wilf.advance(beats) }
   if @round.phase == :watching and @time_used >= 1.0 { drop_curtain() }
 }

@@ -1,5 +1,7 @@
 // The stage, with whoever is performing on it.
-import ./juggler { Call, Juggler }
+import ./juggler { Call, Juggler, Placard }
+import ./performer { Performer }
+import ./props { Prop }
 import ./scenery { Audience, Backdrop, Curtain, HeightLines, Proscenium, Spotlight }
 import ./show
 
@@ -7,7 +9,7 @@ pub view Stage() {
   live phase = show.round.phase
 
   <Theater is_curtain_down={@phase == :recalling} is_cheering={@phase == :solved}>
-    <Solo/>
+    if show.wilf is some(wilf) { <Duet wilf={wilf}/> } else { <Solo/> }
   </Theater>
 }
 
@@ -20,10 +22,10 @@ view Theater(is_curtain_down: Bool, is_cheering: Bool, children: view()) {
   >
     <Backdrop/>
     <HeightLines/>
+    <Audience is_cheering={is_cheering}/>
     <g class="cast" class.hidden={is_curtain_down}>children()</g>
     <Curtain is_down={is_curtain_down}/>
     <Proscenium/>
-    <Audience is_cheering={is_cheering}/>
   </svg>
 }
 
@@ -38,4 +40,28 @@ view Solo() {
     has_trails={@help != :bare}
   />
   if @help == :called { <Call performer={show.madame}/> }
+}
+
+view Duet(wilf: Performer) {
+  live is_secret = not show.round.is_over()
+
+  <g transform="translate(-158 0)">
+    <Spotlight/>
+    <Juggler
+      artist={:madame}
+      performer={show.madame}
+      offerings={show.round.offerings}
+      has_trails={not @is_secret or show.round.act.help != :bare}
+    />
+    <Placard artist={:madame} performer={show.madame} is_secret={@is_secret}/>
+  </g>
+  <g transform="translate(158 0)">
+    <Understudy performer={wilf} offerings={show.round.offerings}/>
+  </g>
+}
+
+view Understudy(performer: Performer, offerings: [Prop]) {
+  <Spotlight/>
+  <Juggler artist={:wilf} performer={performer} offerings={offerings} has_trails={true}/>
+  <Placard artist={:wilf} performer={performer}/>
 }

@@ -37,6 +37,15 @@ pub fn find(throws: Row, object_count: Height) -> Trouble? {
   first_gap
 }
 
+pub fn Trouble.headline(self) -> Text {
+  match self {
+    :collision(_, _, _) => "Collision!"
+    :drop(_, _) => "Dropped!"
+    :empty_hand(_) => "Empty-handed!"
+    :spare(_, _) => "Look out, Wilf!"
+  }
+}
+
 // People count beats from 1.
 pub fn Trouble.told(self, offerings: [Prop]) -> Text {
   match self {

@@ -1,0 +1,37 @@
+// The card that judges the answer, while Wilf performs it.
+import ./critic
+import ./loops { spelled }
+import ./show
+
+pub view Verdict() {
+  live answer = show.round.answer
+  live original = show.round.pattern.throws
+  live notice = critic.review(@answer, @original, show.round.offerings)
+
+  <p class="lead">{@notice.headline}</p>
+  <p class="aside story">{@notice.story}</p>
+  match show.round.phase {
+    :missed => <p class="aside hint">{critic.closeness(@answer, @original)}</p>
+    :revealed => <p class="aside hint">
+      "She threw {spelled(@original)}. You called {spelled(@answer)}."
+    </p>
+    else => {}
+  }
+  if show.round.is_over() { <WaysOn/> } else { <WaysBack/> }
+}
+
+view WaysBack() {
+  <footer class="actions">
+    <button on.click={show.give_up()}>"Tell me the answer"</button>
+    <button class="primary" on.click={show.drop_curtain()}>"Try again"</button>
+  </footer>
+}
+
+view WaysOn() {
+  <footer class="actions">
+    <button on.click={show.begin(show.round.act)}>"Encore"</button>
+    if show.round.act.next() is some(next) {
+      <button class="primary" on.click={show.begin(next)}>"Next act"</button>
+    }
+  </footer>
+}

@@ -1,0 +1,57 @@
+import test_tabs { css, wait }
+import ./player { beat }
+
+with test_tabs
+
+test "Wilf juggles the answer as it was given, beside the original" {
+  tab = player.take_a_seat()
+  throws = player.study(tab, 2)
+  player.answer(tab, throws.reversed())
+  artist = each("madame", "wilf")
+  expected = if artist == "wilf" { throws.reversed() } else { throws }
+  expect player.count_throws(tab, artist, 2) == expected
+  expect tab.texts(css(".placard-{artist} .throw")) == player.written(expected)
+  expect tab.count(css(".burst")) == 0
+}
+
+test "the objects that the card names are the ones that collide" {
+  tab = player.take_a_seat()
+  _ = player.study(tab, 2)
+  player.answer(tab, [4, 3])
+  expect tab.texts(css(".lead")) == ["Collision!"]
+  expect tab.texts(css(".story"))
+    == ["On beat 5, the shoe and the teapot come down in the same hand."]
+  wait(beat * 6 + 300ms)
+
+  // On beat 4, all three of his objects are still in the air.
+  expect tab.texts(css(".burst")) == ["Eh?"]
+  wait(beat)
+  expect tab.texts(css(".juggler-wilf .burst")) == ["Bonk!"]
+  wait(beat * 2)
+  expect [0, 1].all(object => player.level_of(tab, "wilf", object) >= 580.0)
+  expect [0, 1, 2].all(object => player.level_of(tab, "madame", object) <= 490.0)
+}
+
+test "a miss keeps her numbers secret, and can be mended" {
+  tab = player.take_a_seat()
+  throws = player.study(tab, 2)
+  player.answer(tab, [throws[1], 7])
+  expect tab.texts(css(".placard-madame .throw")) == ["?", "?"]
+  expect tab.texts(css(".hint")) == ["Throws that fit her loop: 1 of 2."]
+  tab.click("Try again")
+  expect tab.texts(css(".knob")) == player.written([throws[1], 7])
+  player.answer(tab, throws)
+  expect tab.texts(css(".lead")) == ["Bravo!"]
+}
+
+test "giving up tells the answer, and the encore is a different loop" {
+  tab = player.take_a_seat()
+  throws = player.study(tab, 2)
+  player.answer(tab, [0, 0])
+  tab.click("Tell me the answer")
+  expect tab.texts(css(".hint")) == ["She threw {throws[0]} {throws[1]}. You called 0 0."]
+  expect tab.texts(css(".actions button")) == ["Encore", "Next act"]
+  tab.click("Encore")
+  expect tab.count(css(".juggler")) == 1
+  expect player.study(tab, 2).sorted() != throws.sorted()
+}
