@@ -31,10 +31,12 @@ body {
 /* The wording that every card shares. */
 hgroup { text-align: center }
 h2 { margin: 0; font: 700 1.7rem/1.15 var(--font-heading) }
-p { margin: 0 }
+p, figure { margin: 0 }
+figcaption { margin-top: 0.3rem; color: #66504a; font-size: 0.8rem; text-align: center }
 
 .kicker { color: var(--velvet); font-size: 0.75rem; font-weight: 700; letter-spacing: 0.1em; text-transform: uppercase }
 .lead { font: 700 1.3rem/1.25 var(--font-heading); text-align: center; text-wrap: balance }
+.headline { color: var(--velvet); font-size: 2.1rem; font-style: italic; line-height: 1.1 }
 .aside { color: #66504a; text-align: center; text-wrap: balance }
 
 .actions { display: flex; flex-wrap: wrap; gap: 0.5rem; margin-top: auto; padding: 0; border: 0 }

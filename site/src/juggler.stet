@@ -25,6 +25,9 @@ pub view Juggler(artist: Artist, performer: Performer, offerings: [Prop], has_tr
     for hand in 0..2 {
       <Arm artist={artist} hold={motion.hand_position(performer, hand)}/>
     }
+    for i, exclamation in bursts key i {
+      <Burst exclamation={exclamation}/>
+    }
     for object, pose in poses key object {
       <g
         class="object object-{object}"
@@ -32,9 +35,6 @@ pub view Juggler(artist: Artist, performer: Performer, offerings: [Prop], has_tr
       >
         <PropArt prop={offerings[object]}/>
       </g>
-    }
-    for i, exclamation in bursts key i {
-      <Burst exclamation={exclamation}/>
     }
   </g>
 }
@@ -61,7 +61,7 @@ pub view Call(performer: Performer) {
 }
 
 view Burst(exclamation: Exclamation) {
-  <g class="burst" transform="translate({exclamation.at.written()}) translate(0 -62)">
+  <g class="burst" transform="translate({exclamation.at.written()}) translate(0 -96)">
     <path d="M-62 -4 l18 -8 l-8 -20 l24 7 l8 -18 l18 14 l18 -16 l9 19 l26 -7 l-7 20 l20 10 l-20 11 l9 21 l-27 -7 l-10 18 l-16 -15 l-18 16 l-8 -19 l-26 6 l7 -20 Z"/>
     <text y="-2">{exclamation.word}</text>
   </g>

@@ -1,4 +1,3 @@
-.offerings { margin: 0; text-align: center }
 .offerings div { display: flex; justify-content: center; gap: 0.5rem }
 .offerings svg { width: 4rem; min-width: 0; border-radius: 50%; background: var(--backdrop) }
 .offerings figcaption { margin-top: 0.6rem; color: inherit; font: italic 1.1rem/1.3 var(--font-heading); text-wrap: balance }

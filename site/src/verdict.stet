@@ -2,14 +2,21 @@
 import ./critic
 import ./loops { spelled }
 import ./show
+import ./timeline { Timeline }
 
 pub view Verdict() {
   live answer = show.round.answer
   live original = show.round.pattern.throws
   live notice = critic.review(@answer, @original, show.round.offerings)
 
-  <p class="lead">{@notice.headline}</p>
+  <p class="lead headline">{@notice.headline}</p>
   <p class="aside story">{@notice.story}</p>
+  if show.wilf is some(wilf) {
+    <figure>
+      <Timeline performer={wilf}/>
+      <figcaption>"Each arc ends on the beat where that throw lands."</figcaption>
+    </figure>
+  }
   match show.round.phase {
     :missed => <p class="aside hint">{critic.closeness(@answer, @original)}</p>
     :revealed => <p class="aside hint">
