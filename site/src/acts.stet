@@ -15,7 +15,7 @@ pub type LoopLength = Int where 2 <= it <= 5
 pub table Act | numeral: Str | title: Str | objects: Height | beats: LoopLength | lowest: Height
     | highest: Height | help: Help {
   opener    | "I"    | "The Curtain-Raiser"      | 3 | 2 | 1 | 5 | :called
-  waltz     | "II"   | "The Greengrocer's Waltz" | 3 | 3 | 1 | 5 | :called
+  waltz     | "II"   | "The Greengrocer’s Waltz" | 3 | 3 | 1 | 5 | :called
   mime      | "III"  | "Not a Word"              | 3 | 3 | 1 | 6 | :traced
   four_step | "IV"   | "The Four-Step"           | 3 | 4 | 0 | 6 | :traced
   handful   | "V"    | "A Proper Handful"        | 4 | 4 | 1 | 7 | :traced

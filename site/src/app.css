@@ -18,7 +18,7 @@ h1 {
   text-shadow: 0 2px 0 #6b2a12;
 }
 
-.house { display: grid; grid-template-columns: minmax(0, 1fr) 25rem; gap: 1.5rem }
+.house { display: grid; grid-template-columns: minmax(0, 1fr) 25rem; gap: 1.5rem; margin: 0; padding: 0 }
 .stage-frame { position: relative; align-self: start }
 
 .playbill {

@@ -1,4 +1,6 @@
+import widgets/tabs
 import ./playbill { Playbill }
+import ./program { Program }
 import ./stage { Stage }
 import ./tempo
 
@@ -7,9 +9,10 @@ view Page() {
     <header class="marquee">
       <h1>"Call the Juggler’s Throws"</h1>
     </header>
-    <div class="house">
+    <Program/>
+    <tabs.Panel id="program" class="house">
       <div class="stage-frame"><Stage/></div>
       <section class="playbill"><Playbill/></section>
-    </div>
+    </tabs.Panel>
   </main>
 }

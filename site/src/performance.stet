@@ -85,7 +85,7 @@ pub fn Performance.new(throws: Row, object_count: Height) -> Performance {
     objects.push(:spare(max_height + objects.size))
   }
 
-  Performance { throws, objects }
+  Performance { throws: copy throws, objects }
 }
 
 // Plays the next beat.

@@ -58,3 +58,7 @@ pub fn answer(tab: BrowserTab, throws: [Int]) {
 }
 
 pub fn written(throws: [Int]) -> List<Text> { throws.map(height => "{height}") }
+
+pub fn choose_ticket(tab: BrowserTab, place: Int) {
+  tab.click(css("[role=tab]:nth-child({place})"))
+}

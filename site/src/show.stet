@@ -4,9 +4,10 @@ import ./acts { Act }
 import ./pattern { Height, Row }
 import ./performer { Performer }
 import ./round { Round }
+import ./winnings
 
-pub var round = deal(:opener, none)
-pub var madame = warming_up(:opener)
+pub var round = deal(winnings.bouquet.first_unwon(), none)
+pub var madame = warming_up(@round.act)
 pub var wilf: Performer? = none
 
 // How much of her time on stage has gone, from 0 to 1.
@@ -46,6 +47,7 @@ pub fn set_throw(beat: Size, height: Height) { @round.set_throw(beat, height) }
 
 pub fn submit() {
   @round.submit()
+  if @round.phase == :solved { winnings.award(@round.act, @round.prize) }
   cue_madame()
   @wilf = Performer(@round.answer, @round.pattern.objects)
 }

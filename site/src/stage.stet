@@ -2,6 +2,7 @@
 import ./juggler { Call, Juggler, Placard }
 import ./performer { Performer }
 import ./props { Prop }
+import ./roses { ThrownRoses }
 import ./scenery { Audience, Backdrop, Curtain, HeightLines, Proscenium, Spotlight }
 import ./show
 
@@ -10,6 +11,7 @@ pub view Stage() {
 
   <Theater is_curtain_down={@phase == :recalling} is_cheering={@phase == :solved}>
     if show.wilf is some(wilf) { <Duet wilf={wilf}/> } else { <Solo/> }
+    if @phase == :solved { <ThrownRoses count={show.round.prize}/> }
   </Theater>
 }
 

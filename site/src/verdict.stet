@@ -1,6 +1,7 @@
 // The card that judges the answer, while Wilf performs it.
 import ./critic
 import ./loops { spelled }
+import ./roses { RoseRow }
 import ./show
 import ./timeline { Timeline }
 
@@ -24,7 +25,19 @@ pub view Verdict() {
     </p>
     else => {}
   }
+  if show.round.phase != :revealed { <Prize/> }
   if show.round.is_over() { <WaysOn/> } else { <WaysBack/> }
+}
+
+view Prize() {
+  live roses = show.round.prize.with_noun("rose", "roses")
+
+  <figure class="prize">
+    <RoseRow count={show.round.prize}/>
+    <figcaption>
+      if show.round.phase == :solved { "You win {@roses}." } else { "You can still win {@roses}." }
+    </figcaption>
+  </figure>
 }
 
 view WaysBack() {

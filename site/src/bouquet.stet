@@ -1,0 +1,35 @@
+// The most roses that each act has won.
+import json { Json }
+import ./acts { Act }
+import ./round { Roses, most_roses }
+
+pub const all_roses = most_roses * Act.all.size
+
+pub data Bouquet { best: Map<Text, Roses> = Map() }
+pub Bouquet is Json
+
+pub fn Bouquet.roses_for(self, act: Act) -> Roses { @best.get(act.name) else 0 }
+
+pub fn Bouquet.total(self) -> Int { Act.all.sum(act => Int(@roses_for(act))) }
+
+pub fn Bouquet.award(edit self, act: Act, roses: Roses) {
+  claim @roses_for(act) == max(old @roses_for(act), roses)
+
+  // Playing on never costs a rose that has been won.
+  claim every other: Act { @roses_for(other) >= old @roses_for(other) }
+
+  @best[act.name] = max(@roses_for(act), roses)
+}
+
+// Where a player who comes back should pick up.
+pub fn Bouquet.first_unwon(self) -> Act {
+  Act.all.first_where(act => @roses_for(act) == 0) else Act.opener
+}
+
+test "only an act's best go counts" {
+  var bouquet = Bouquet {}
+  bouquet.award(:opener, 3)
+  bouquet.award(:opener, 1)
+  bouquet.award(:mime, 2)
+  expect bouquet.total() == 5 and bouquet.first_unwon() == :waltz
+}
