@@ -1,6 +1,8 @@
 import widgets/tabs
 import ./playbill { Playbill }
 import ./program { Program }
+import ./rehearsal
+import ./rehearsal_card { RehearsalCard }
 import ./stage { Stage }
 import ./tempo
 
@@ -12,7 +14,9 @@ view Page() {
     <Program/>
     <tabs.Panel id="program" class="house">
       <div class="stage-frame"><Stage/></div>
-      <section class="playbill"><Playbill/></section>
+      <section class="playbill">
+        if rehearsal.is_open { <RehearsalCard/> } else { <Playbill/> }
+      </section>
     </tabs.Panel>
   </main>
 }

@@ -1,22 +1,43 @@
-// The row of tickets, one for each act, with the roses that it has won.
+// The row of tickets: one for each act, with the roses that it has won, and one for the rehearsal.
+import icons { Icon }
 import widgets/tabs
 import ./acts { Act }
+import ./rehearsal
 import ./roses { RoseRow }
 import ./show
 import ./winnings
+
+type Ticket = act(Act) | rehearsal
+
+const tickets: List<Ticket> = Act.all.map(act => Ticket.act(act)) + [Ticket.rehearsal]
+
+fn admit(ticket: Ticket) {
+  match ticket {
+    :rehearsal => rehearsal.open()
+    :act(act) => {
+      rehearsal.close()
+      if act != show.round.act { show.begin(act) }
+    }
+  }
+}
 
 pub view Program() {
   <tabs.Tabs
     id="program"
     class="program"
     aria-label="Tonight’s program"
-    items={Act.all}
-    selected={show.round.act}
-    on.select={if value != show.round.act { show.begin(value) }}
+    items={tickets}
+    selected={if rehearsal.is_open { Ticket.rehearsal } else { Ticket.act(show.round.act) }}
+    on.select={admit(value)}
   >
-    view label(act) {
-      <span class="ticket-name"><span class="word">"Act "</span>{act.numeral}</span>
-      <RoseRow count={winnings.bouquet.roses_for(act)}/>
+    view label(ticket) {
+      if ticket is :act(act) {
+        <span class="ticket-name"><span class="word">"Act "</span>{act.numeral}</span>
+        <RoseRow count={winnings.bouquet.roses_for(act)}/>
+      } else {
+        <Icon name={icons.drama}/>
+        <span class="ticket-name word">"Rehearsal"</span>
+      }
     }
   </tabs.Tabs>
 }

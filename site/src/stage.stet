@@ -2,15 +2,23 @@
 import ./juggler { Call, Juggler, Placard }
 import ./performer { Performer }
 import ./props { Prop }
+import ./rehearsal
 import ./roses { ThrownRoses }
+import ./round { Phase }
 import ./scenery { Audience, Backdrop, Curtain, HeightLines, Proscenium, Spotlight }
 import ./show
 
 pub view Stage() {
-  live phase = show.round.phase
+  live phase: Phase? = if rehearsal.is_open { none } else { show.round.phase }
 
   <Theater is_curtain_down={@phase == :recalling} is_cheering={@phase == :solved}>
-    if show.wilf is some(wilf) { <Duet wilf={wilf}/> } else { <Solo/> }
+    if rehearsal.is_open {
+      <Understudy performer={rehearsal.wilf} offerings={Prop.all}/>
+    } else if show.wilf is some(wilf) {
+      <Duet wilf={wilf}/>
+    } else {
+      <Solo/>
+    }
     if @phase == :solved { <ThrownRoses count={show.round.prize}/> }
   </Theater>
 }

@@ -1,4 +1,5 @@
 // The clock that everything on the stage moves by.
+import ./rehearsal
 import ./show
 
 const beat_ms = 600.0
@@ -7,12 +8,13 @@ const beat_ms = 600.0
 const longest_frame_ms = 250.0
 
 task keep_time {
-  run while show.round.phase != :recalling
+  run while rehearsal.is_open or show.round.phase != :recalling
 
   var last_frame = await Window.next_frame()
   loop {
     now = await Window.next_frame()
-    show.advance(min(now - last_frame, longest_frame_ms) / beat_ms)
+    beats = min(now - last_frame, longest_frame_ms) / beat_ms
+    if rehearsal.is_open { rehearsal.advance(beats) } else { show.advance(beats) }
     last_frame = now
   }
 }

@@ -1,0 +1,34 @@
+// The state of the rehearsal, where Wilf tries any row and nothing is at stake.
+import ./pattern { Height, Row }
+import ./performer { Performer }
+
+pub const longest_row = 5
+
+pub var is_open = false
+pub var wilf = attempting([4, 4, 1])
+pub live row = @wilf.performance.throws
+
+// He's given as many objects as the throws average, rounded up.
+fn attempting(throws: Row) -> Performer {
+  var performer = Performer(throws, throws.sum().ceil_div(throws.size))
+
+  // There's no curtain to wait for.
+  _ = performer.advance(1.0)
+  performer
+}
+
+pub fn open() { @is_open = true }
+pub fn close() { @is_open = false }
+
+pub fn try_out(throws: Row) { @wilf = attempting(throws) }
+
+pub fn set_throw(beat: Size, height: Height) {
+  var throws = @row
+  throws[beat] = height
+  try_out(throws)
+}
+
+pub fn add_throw() { try_out(@row + [3]) }
+pub fn remove_throw() { try_out(@row[..@row.size - 1]) }
+
+pub fn advance(beats: F64) { _ = @wilf.advance(beats) }

@@ -1,0 +1,65 @@
+// The card on which the player makes up patterns for Wilf.
+import icons { Icon }
+import ./arcs { Arcs }
+import ./pattern { Row }
+import ./props { Prop }
+import ./rehearsal
+import ./timeline { Timeline }
+
+data Trick { key name: Text, throws: Row }
+
+const tricks = [
+  Trick { name: "Cascade", throws: [3] },
+  Trick { name: "Shower", throws: [5, 1] },
+  Trick { name: "Half box", throws: [4, 4, 1] },
+  Trick { name: "Tower", throws: [7, 5, 3, 1] },
+  Trick { name: "Flash", throws: [5, 5, 5, 0, 0] },
+]
+
+pub view RehearsalCard() {
+  <header>
+    <button
+      class="icon"
+      aria-label="Remove a throw"
+      disabled={rehearsal.row.size == 1}
+      on.click={rehearsal.remove_throw()}
+    >
+      <Icon name={icons.minus}/>
+    </button>
+    <hgroup>
+      <p class="kicker">"Rehearsal · a loop of {rehearsal.row.size}"</p>
+      <h2>"Try It on Wilf"</h2>
+    </hgroup>
+    <button
+      class="icon"
+      aria-label="Add a throw"
+      disabled={rehearsal.row.size == rehearsal.longest_row}
+      on.click={rehearsal.add_throw()}
+    >
+      <Icon name={icons.plus}/>
+    </button>
+  </header>
+  <Arcs row={rehearsal.row} on.set={rehearsal.set_throw(value.beat, value.height)}/>
+  <div class="tricks" role="group" aria-label="Well-known tricks">
+    for trick in tricks {
+      <button
+        class="small"
+        aria-pressed={trick.throws == rehearsal.row}
+        on.click={rehearsal.try_out(trick.throws)}
+      >
+        {trick.name}
+      </button>
+    }
+  </div>
+  <Timeline performer={rehearsal.wilf}/>
+  <p class="aside story" role="status">
+    if rehearsal.wilf.trouble is some(trouble) {
+      <b>{trouble.headline()}</b>
+      " {trouble.told(Prop.all)}"
+    } else {
+      objects = rehearsal.wilf.performance.objects.size
+      <b>"That works!"</b>
+      " The throws average {objects}, so it takes {objects.with_noun("object", "objects")}."
+    }
+  </p>
+}
