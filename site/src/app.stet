@@ -1,15 +1,17 @@
 import widgets/tabs
+import widgets/tooltips
+import ./controls { Controls }
 import ./playbill { Playbill }
 import ./program { Program }
 import ./rehearsal
 import ./rehearsal_card { RehearsalCard }
 import ./stage { Stage }
-import ./tempo
 
 view Page() {
   <main class="light">
     <header class="marquee">
       <h1>"Call the Juggler’s Throws"</h1>
+      <Controls/>
     </header>
     <Program/>
     <tabs.Panel id="program" class="house">
@@ -18,5 +20,6 @@ view Page() {
         if rehearsal.is_open { <RehearsalCard/> } else { <Playbill/> }
       </section>
     </tabs.Panel>
+    <tooltips.Tooltips/>
   </main>
 }

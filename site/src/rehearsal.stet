@@ -1,6 +1,8 @@
 // The state of the rehearsal, where Wilf tries any row and nothing is at stake.
 import ./pattern { Height, Row }
+import ./performance { Outcome }
 import ./performer { Performer }
+import ./tempo
 
 pub const longest_row = 5
 
@@ -20,7 +22,10 @@ fn attempting(throws: Row) -> Performer {
 pub fn open() { @is_open = true }
 pub fn close() { @is_open = false }
 
-pub fn try_out(throws: Row) { @wilf = attempting(throws) }
+pub fn try_out(throws: Row) {
+  @wilf = attempting(throws)
+  tempo.resume()
+}
 
 pub fn set_throw(beat: Size, height: Height) {
   var throws = @row
@@ -31,4 +36,4 @@ pub fn set_throw(beat: Size, height: Height) {
 pub fn add_throw() { try_out(@row + [3]) }
 pub fn remove_throw() { try_out(@row[..@row.size - 1]) }
 
-pub fn advance(beats: F64) { _ = @wilf.advance(beats) }
+pub fn advance(beats: F64) -> List<Outcome> { @wilf.advance(beats) }

@@ -1,9 +1,12 @@
 // The state of the show: the round that's being played, and who is on stage.
 import random
 import ./acts { Act }
+import ./band
 import ./pattern { Height, Row }
+import ./performance { Outcome }
 import ./performer { Performer }
 import ./round { Round }
+import ./tempo
 import ./winnings
 
 pub var round = deal(winnings.bouquet.first_unwon(), none)
@@ -33,6 +36,7 @@ pub fn begin(act: Act) {
 
 fn cue_madame() {
   @madame = Performer(@round.pattern.throws, @round.pattern.objects)
+  tempo.resume()
 }
 
 pub fn watch() {
@@ -47,15 +51,20 @@ pub fn set_throw(beat: Size, height: Height) { @round.set_throw(beat, height) }
 
 pub fn submit() {
   @round.submit()
-  if @round.phase == :solved { winnings.award(@round.act, @round.prize) }
+  if @round.phase == :solved {
+    winnings.award(@round.act, @round.prize)
+    band.fanfare()
+  }
+
   cue_madame()
   @wilf = Performer(@round.answer, @round.pattern.objects)
 }
 
 pub fn give_up() { @round.give_up() }
 
-pub fn advance(beats: F64) {
-  _ = @madame.advance(beats)
-  if edit @wilf is some(wilf) { _ = wilf.advance(beats) }
+// Returns what became of Wilf's beats if he's on stage, and otherwise of hers.
+pub fn advance(beats: F64) -> List<Outcome> {
+  hers = @madame.advance(beats)
   if @round.phase == :watching and @time_used >= 1.0 { drop_curtain() }
+  if edit @wilf is some(wilf) { wilf.advance(beats) } else { hers }
 }

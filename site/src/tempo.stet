@@ -1,20 +1,31 @@
 // The clock that everything on the stage moves by.
+import ./band
 import ./rehearsal
 import ./show
 
-const beat_ms = 600.0
+// Someone who has asked for less motion sees none until they start it.
+pub var is_paused = Window.matches_media("(prefers-reduced-motion: reduce)")
+pub var is_slow = false
+
+live beat_ms = if @is_slow { 1100.0 } else { 600.0 }
+live is_curtain_up = rehearsal.is_open or show.round.phase != :recalling
 
 // A hidden tab gets no frames, and the show shouldn't go on without its audience.
 const longest_frame_ms = 250.0
 
+pub fn toggle_pause() { @is_paused = not @is_paused }
+pub fn toggle_slow() { @is_slow = not @is_slow }
+pub fn resume() { @is_paused = false }
+
 task keep_time {
-  run while rehearsal.is_open or show.round.phase != :recalling
+  run while @is_curtain_up and not @is_paused
 
   var last_frame = await Window.next_frame()
   loop {
     now = await Window.next_frame()
-    beats = min(now - last_frame, longest_frame_ms) / beat_ms
-    if rehearsal.is_open { rehearsal.advance(beats) } else { show.advance(beats) }
+    beats = min(now - last_frame, longest_frame_ms) / @beat_ms
     last_frame = now
+    outcomes = if rehearsal.is_open { rehearsal.advance(beats) } else { show.advance(beats) }
+    for outcome in outcomes { band.accompany(outcome) }
   }
 }
