@@ -1,4 +1,5 @@
 // What's said about an answer.
+import ./bouquet { all_roses }
 import ./loops { spelled }
 import ./pattern { Row }
 import ./props { Prop }
@@ -30,24 +31,26 @@ pub fn closeness(answer: Row, original: Row) -> Text {
   "Throws that fit her loop: {right} of {answer.size}."
 }
 
-const offered: List<Prop> = [:shoe, :turnip, :teapot]
-
-test "every kind of answer gets its own headline" {
-  answers: List<Row> = [[5, 3, 1], [4, 4, 1], [5, 1, 3], [3, 4, 0], [5, 3, 4], [2, 3, 1]]
-  expect answers.map(answer => review(answer, [5, 3, 1], offered).headline) == [
-    "Bravo!",
-    "A fine trick, but not hers",
-    "Collision!",
-    "Dropped!",
-    "Empty-handed!",
-    "Look out, Wilf!",
-  ]
+pub fn review_evening(roses: Int) -> Notice {
+  if roses == all_roses {
+    Notice {
+      headline: "Not One Turnip Harmed",
+      story: "Our critic could not tell the understudy from the star. Madame Parabola is said to be reading her contract.",
+    }
+  } else if roses * 3 >= all_roses * 2 {
+    Notice {
+      headline: "Understudy a Sensation",
+      story: "Wilf credits a sharp-eyed friend in the wings. Most of the audience got most of their things back.",
+    }
+  } else if roses * 3 >= all_roses {
+    Notice {
+      headline: "Promise, and Some Breakage",
+      story: "There were moments of real juggling last night. The owner of a teapot is asked to call at the box office.",
+    }
+  } else {
+    Notice {
+      headline: "Much Still Up in the Air",
+      story: "Few roses reached the stage, though plenty else did. The management says that every act may be tried again.",
+    }
+  }
 }
-
-test "a right answer is told where it started" {
-  expect review([5, 3, 1], [5, 3, 1], offered).story == "She threw 5 3 1, just as you called it."
-  expect review([1, 5, 3], [5, 3, 1], offered).story
-    == "She threw 5 3 1. You started at her throw 3, and it’s the same loop."
-}
-
-expect closeness([1, 5, 4], [5, 3, 1]) == "Throws that fit her loop: 2 of 3."

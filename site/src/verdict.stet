@@ -1,5 +1,6 @@
 // The card that judges the answer, while Wilf performs it.
 import ./critic
+import ./gazette { Gazette }
 import ./loops { spelled }
 import ./roses { RoseRow }
 import ./show
@@ -48,10 +49,15 @@ view WaysBack() {
 }
 
 view WaysOn() {
+  var is_reading = false
+
   <footer class="actions">
     <button on.click={show.begin(show.round.act)}>"Encore"</button>
     if show.round.act.next() is some(next) {
       <button class="primary" on.click={show.begin(next)}>"Next act"</button>
+    } else {
+      <button class="primary" on.click={@is_reading = true}>"Read the review"</button>
     }
   </footer>
+  if @is_reading { <Gazette on.close={@is_reading = false}/> }
 }

@@ -1,0 +1,26 @@
+const offered: List<Prop> = [:shoe, :turnip, :teapot]
+
+test "every kind of answer gets its own headline" {
+  answers: List<Row> = [[5, 3, 1], [4, 4, 1], [5, 1, 3], [3, 4, 0], [5, 3, 4], [2, 3, 1]]
+  expect answers.map(answer => review(answer, [5, 3, 1], offered).headline) == [
+    "Bravo!",
+    "A fine trick, but not hers",
+    "Collision!",
+    "Dropped!",
+    "Empty-handed!",
+    "Look out, Wilf!",
+  ]
+}
+
+test "a right answer is told where it started" {
+  expect review([5, 3, 1], [5, 3, 1], offered).story == "She threw 5 3 1, just as you called it."
+  expect review([1, 5, 3], [5, 3, 1], offered).story
+    == "She threw 5 3 1. You started at her throw 3, and it’s the same loop."
+}
+
+expect closeness([1, 5, 4], [5, 3, 1]) == "Throws that fit her loop: 2 of 3."
+
+test "only a perfect evening gets the best review" {
+  expect review_evening(24).headline == "Not One Turnip Harmed"
+  expect review_evening(each(0..24)) != review_evening(24)
+}
