@@ -1,4 +1,5 @@
 import test_tabs { css, open_tab, wait }
+import ./player
 
 with test_tabs
 
@@ -21,4 +22,32 @@ test "the curtain drops by itself, but not while the tab is hidden" {
   expect tab.count(css(".curtain.down")) == 0
   wait(2s)
   expect tab.count(css(".curtain.down")) == 1
+}
+
+test "what she calls, and what a screen reader hears, is what she throws" {
+  tab = player.take_a_seat()
+  player.choose_ticket(tab, 2)
+  tab.click("Start the act")
+  throws = player.count_throws(tab, "madame", 3)
+
+  // Counting took ten beats.
+  for beat in 10..16 {
+    wait(player.beat)
+    expect tab.texts(css(".call")) == ["{throws[beat % 3]}"]
+    expect tab.texts(css(".spoken")) == ["{throws[beat % 3]}"]
+  }
+}
+
+test "each act gives the help that it promises" {
+  (ticket, promise, calls, trails) = each(
+    (2, "She calls out each throw.", 1, 3),
+    (3, "She keeps quiet, but each throw leaves a colored trail.", 0, 3),
+    (6, "No calls and no trails. Watch which line each throw reaches.", 0, 0),
+  )
+  tab = player.take_a_seat()
+  player.choose_ticket(tab, ticket)
+  tab.click("Start the act")
+  wait(7s)
+  expect tab.is_visible(promise)
+  expect tab.count(css(".call")) == calls and tab.count(css(".trail")) == trails
 }

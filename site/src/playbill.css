@@ -5,6 +5,11 @@
 .steps { display: grid; gap: 0.6rem; margin: 0; padding-left: 1.4rem }
 .steps li::marker { color: var(--velvet); font-weight: 700 }
 
+.key { display: grid; grid-template-columns: auto auto; justify-content: center; gap: 0.35rem 0.7rem; margin: 0.3rem 0 }
+.key dt { display: flex; justify-content: end; gap: 0.2rem; margin: 0 }
+.key dd { margin: 0 }
+.key span { width: 1.5rem; border-radius: 50%; background: var(--tint); color: var(--ink); font-weight: 700; line-height: 1.5rem; text-align: center }
+
 .countdown { margin-top: auto; text-align: center }
 .countdown progress { width: 100% }
 .countdown + .actions { margin-top: 0 }

@@ -25,7 +25,8 @@ view Introduction() {
   <ol class="steps">
     <li>
       <b>"Watch."</b>
-      " Madame Parabola repeats {show.round.act.beats} throws. A throw’s number is how many beats pass before that object is thrown again."
+      " Madame Parabola repeats {show.round.act.beats} throws. A throw’s number is how many beats pass before that object is thrown again. "
+      <em>{show.round.act.help.promise}</em>
     </li>
     <li>
       <b>"Remember."</b>
@@ -34,7 +35,7 @@ view Introduction() {
     <li><b>"Stand back."</b> " Wilf, her understudy, juggles exactly what you tell him."</li>
   </ol>
   <footer class="actions">
-    <button class="primary" id="start" on.click={show.watch()}>"Start the act"</button>
+    <button class="primary" on.click={show.watch()}>"Start the act"</button>
   </footer>
 }
 
@@ -42,12 +43,41 @@ view Watching() {
   <Offerings/>
   <p class="lead">"Find the {show.round.act.beats} throws that repeat."</p>
   <p class="aside">{show.round.act.help.promise}</p>
+  <Key/>
+  <SpokenThrow/>
   <label class="countdown">
-    "The curtain is about to drop…" <progress max="1" value={1.0 - show.time_used}></progress>
+    "Until the curtain drops" <progress max="1" value={1.0 - show.time_used}></progress>
   </label>
   <footer class="actions">
     <button class="primary" autofocus on.click={show.drop_curtain()}>"I’ve got it"</button>
   </footer>
+}
+
+view Key() {
+  <dl class="key">
+    if show.round.act.lowest == 0 {
+      <KeyEntry heights={[0]} meaning="An empty hand, at her hip"/>
+    }
+    <KeyEntry heights={[1]} meaning="A quick pass across"/>
+    <KeyEntry heights={[2, 4, 6]} meaning="Back to the same hand"/>
+    <KeyEntry heights={[3, 5, 7]} meaning="Over to the other hand"/>
+  </dl>
+}
+
+view KeyEntry(heights: [Int], meaning: Str) {
+  <dt>
+    for height in heights { <span class="height-{height}">{height}</span> }
+  </dt>
+  <dd>{meaning}</dd>
+}
+
+// A screen reader hears each throw in every act, in place of seeing it.
+view SpokenThrow() {
+  <p class="sr-only spoken" aria-live="assertive">
+    if show.madame.place() is some(place) {
+      <span key={show.madame.performance.next_beat}>{show.madame.performance.throws[place]}</span>
+    }
+  </p>
 }
 
 view Offerings() {
