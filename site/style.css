@@ -36,8 +36,8 @@ figcaption { margin-top: 0.3rem; color: #66504a; font-size: 0.8rem; text-align: 
 
 .kicker { color: var(--velvet); font-size: 0.75rem; font-weight: 700; letter-spacing: 0.1em; text-transform: uppercase }
 .lead { font: 700 1.3rem/1.25 var(--font-heading); text-align: center; text-wrap: balance }
-.headline { color: var(--velvet); font-size: 2.1rem; font-style: italic; line-height: 1.1 }
+.headline { color: var(--velvet); font-size: 2.1rem; font-style: italic; line-height: 1.1; outline: none }
 .aside { color: #66504a; text-align: center; text-wrap: balance }
 
-.actions { display: flex; flex-wrap: wrap; gap: 0.5rem; margin-top: auto; padding: 0; border: 0 }
-.actions button { flex: 1 1 auto; min-height: 2.9rem; font-size: 1rem }
+.actions { display: flex; flex-wrap: wrap; gap: 0.5rem; margin: auto 0 0; padding: 0; border: 0 }
+.actions button { flex: 1 1 auto; min-height: 2.9rem; font-size: 1rem; transition: opacity 0.2s }

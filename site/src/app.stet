@@ -16,7 +16,7 @@ view Page() {
     <Program/>
     <tabs.Panel id="program" class="house">
       <div class="stage-frame"><Stage/></div>
-      <section class="playbill">
+      <section class="playbill" tabindex="-1">
         if rehearsal.is_open { <RehearsalCard/> } else { <Playbill/> }
       </section>
     </tabs.Panel>

@@ -1,4 +1,5 @@
 // The card beside the stage, which says what's going on and what to do next.
+import ./actions { Actions }
 import ./prop_art { PropArt }
 import ./props
 import ./recall { Recall }
@@ -34,9 +35,9 @@ view Introduction() {
     </li>
     <li><b>"Stand back."</b> " Wilf, her understudy, juggles exactly what you tell him."</li>
   </ol>
-  <footer class="actions">
+  <Actions>
     <button class="primary" on.click={show.watch()}>"Start the act"</button>
-  </footer>
+  </Actions>
 }
 
 view Watching() {
@@ -48,9 +49,9 @@ view Watching() {
   <label class="countdown">
     "Until the curtain drops" <progress max="1" value={1.0 - show.time_used}></progress>
   </label>
-  <footer class="actions">
-    <button class="primary" autofocus on.click={show.drop_curtain()}>"I’ve got it"</button>
-  </footer>
+  <Actions>
+    <button class="primary" on.click={show.drop_curtain()}>"I’ve got it"</button>
+  </Actions>
 }
 
 view Key() {

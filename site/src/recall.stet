@@ -1,4 +1,5 @@
 // The card on which the player rebuilds the pattern.
+import ./actions { Actions }
 import ./arcs { Arcs }
 import ./show
 
@@ -19,11 +20,11 @@ pub view Recall() {
         ", but {@objects} objects need {@objects}."
       }
     </p>
-    <footer class="actions">
+    <Actions>
       <button type="button" on.click={show.watch()}>
         if show.round.prize > 1 { "Peek (costs a rose)" } else { "Peek" }
       </button>
       <button class="primary">"Send Wilf on"</button>
-    </footer>
+    </Actions>
   </form>
 }

@@ -1,4 +1,4 @@
-import test_tabs { css }
+import test_tabs { css, wait }
 import ./player
 
 with test_tabs
@@ -52,4 +52,15 @@ test "a peek shows the same pattern, and keeps the arcs as they were" {
   expect player.count_throws(tab, "madame", 2) == throws
   tab.click("I’ve got it")
   expect tab.texts(css(".knob")) == ["6", "3"]
+}
+
+test "a press that comes just as the curtain drops doesn't send the answer" {
+  tab = player.take_a_seat()
+  _ = player.study(tab, 2)
+  tab.press("enter")
+  expect tab.is_disabled("Send Wilf on") and tab.is_disabled("Peek (costs a rose)")
+  wait(500ms)
+  tab.press("enter")
+  expect tab.texts(css(".headline")) == ["A fine trick, but not hers"]
+  expect tab.is_focused(css(".headline"))
 }

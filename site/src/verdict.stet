@@ -1,4 +1,5 @@
 // The card that judges the answer, while Wilf performs it.
+import ./actions { Actions }
 import ./critic
 import ./gazette { Gazette }
 import ./loops { spelled }
@@ -11,7 +12,7 @@ pub view Verdict() {
   live original = show.round.pattern.throws
   live notice = critic.review(@answer, @original, show.round.offerings)
 
-  <p class="lead headline">{@notice.headline}</p>
+  <p class="lead headline" tabindex="-1" autofocus>{@notice.headline}</p>
   <p class="aside story">{@notice.story}</p>
   if show.wilf is some(wilf) {
     <figure>
@@ -42,22 +43,22 @@ view Prize() {
 }
 
 view WaysBack() {
-  <footer class="actions">
+  <Actions>
     <button on.click={show.give_up()}>"Tell me the answer"</button>
     <button class="primary" on.click={show.drop_curtain()}>"Try again"</button>
-  </footer>
+  </Actions>
 }
 
 view WaysOn() {
   var is_reading = false
 
-  <footer class="actions">
+  <Actions>
     <button on.click={show.begin(show.round.act)}>"Encore"</button>
     if show.round.act.next() is some(next) {
       <button class="primary" on.click={show.begin(next)}>"Next act"</button>
     } else {
       <button class="primary" on.click={@is_reading = true}>"Read the review"</button>
     }
-  </footer>
+  </Actions>
   if @is_reading { <Gazette on.close={@is_reading = false}/> }
 }
