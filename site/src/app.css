@@ -3,7 +3,7 @@ main {
   display: grid;
   grid-template-columns: minmax(0, 1fr);
   gap: 0.9rem;
-  width: min(100%, max(62rem, (100dvh - 10rem) * 8 / 7 + 28.5rem), 92rem);
+  width: min(100%, max(62rem, (100dvh - 9.2rem) * 8 / 7 + 28.5rem), 92rem);
   margin: 0 auto;
   padding: 0.9rem 1rem;
   background: none;
@@ -19,7 +19,7 @@ h1 {
 }
 
 .house { display: grid; grid-template-columns: minmax(0, 1fr) 25rem; gap: 1.5rem; margin: 0; padding: 0 }
-.stage-frame { position: relative; align-self: start }
+.stage-frame { align-self: start }
 
 .playbill {
   position: relative;

@@ -15,8 +15,8 @@ view Page() {
     </header>
     <Program/>
     <tabs.Panel id="program" class="house">
-      <div class="stage-frame"><Stage/></div>
-      <section class="playbill" tabindex="-1">
+      <div id="stage" class="stage-frame"><Stage/></div>
+      <section id="playbill" class="playbill" tabindex="-1">
         if rehearsal.is_open { <RehearsalCard/> } else { <Playbill/> }
       </section>
     </tabs.Panel>

@@ -51,3 +51,25 @@ test "each act gives the help that it promises" {
   expect tab.is_visible(promise)
   expect tab.count(css(".call")) == calls and tab.count(css(".trail")) == trails
 }
+
+test "on a small phone, nothing spills out and the stage comes back into view" {
+  tab = player.take_a_seat()
+  tab.resize(340, 600)
+  player.choose_ticket(tab, 7)
+  for button in ["Start the act", "I’ve got it", "Send Wilf on"] {
+    tab.click(button)
+    expect not tab.overflows_horizontally(css("html"))
+  }
+
+  wait(1s)
+  expect tab.bounding_box(css(".stage")).y > -1.0
+  tab.click("Rehearsal")
+  expect not tab.overflows_horizontally(css("html"))
+}
+
+test "no run of clicks and keys makes the page panic" {
+  set_time_limit(120s)
+  tab = open_tab("/")
+  tab.set_frame_rate(4)
+  tab.run_random_steps(80)
+}

@@ -12,4 +12,11 @@
 
 .countdown { margin-top: auto; text-align: center }
 .countdown progress { width: 100% }
-.countdown + .actions { margin-top: 0 }
+.countdown + :global(.actions) { margin-top: 0 }
+
+/* On a phone, the button comes first, so that it's on the screen together with the stage. */
+@media (max-width: 52rem) {
+  hgroup { order: -3 }
+  .countdown { order: -2 }
+  .offerings ~ :global(.actions) { order: -1 }
+}

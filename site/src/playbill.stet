@@ -9,6 +9,17 @@ import ./verdict { Verdict }
 pub view Playbill() {
   live act = show.round.act
 
+  // On a phone the card is under the stage, and there may not be room for both.
+  task follow_the_action {
+    restart on show.round.phase
+
+    match show.round.phase {
+      :ready => {}
+      :recalling => Window.scroll_into_view("playbill")
+      else => Window.scroll_into_view("stage")
+    }
+  }
+
   <hgroup>
     <p class="kicker">"Act {@act.numeral} · {@act.objects} objects · a loop of {@act.beats}"</p>
     <h2>{@act.title}</h2>

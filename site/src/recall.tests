@@ -64,3 +64,16 @@ test "a press that comes just as the curtain drops doesn't send the answer" {
   expect tab.texts(css(".headline")) == ["A fine trick, but not hers"]
   expect tab.is_focused(css(".headline"))
 }
+
+test "a finger that's interrupted leaves its arc where it had got to" {
+  tab = player.take_a_seat()
+  tab.click("Start the act")
+  tab.click("I’ve got it")
+  box = tab.bounding_box("Throw 1")
+  rung = box.height / 8.0
+  tab.finger_down("Throw 1", box.width / 2.0, rung * 4.5)
+  tab.finger_move("Throw 1", box.width / 2.0, rung * 1.5)
+  tab.cancel_touch()
+  tab.point_at("Throw 1", box.width / 2.0, rung * 7.5)
+  expect tab.texts(css(".knob")) == ["6", "3"]
+}

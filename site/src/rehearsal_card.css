@@ -1,5 +1,5 @@
 header { display: flex; align-items: center; justify-content: space-between }
-header ~ :global(.arcs) { --rung: 1.9rem }
+header ~ :global(.arcs) { --rung: 1.85rem }
 
 .tricks { display: flex; flex-wrap: wrap; gap: 0.3rem }
 .tricks button { flex: auto; padding-inline: 0.3rem; font-size: 0.85rem }

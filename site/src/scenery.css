@@ -22,6 +22,11 @@ text { text-anchor: middle }
 
 .audience { fill: #12080f }
 
+@media (max-width: 52rem) {
+  .height-line line { stroke-width: 3; stroke-dasharray: 4 9; opacity: 0.6 }
+  .height-line text { font-size: 30px }
+}
+
 @media (prefers-reduced-motion: no-preference) {
   .cheering .spectator { animation: cheer 0.28s ease-out 14 alternate }
 }

@@ -1,6 +1,7 @@
 .stage {
   display: block;
-  width: 100%;
+  width: min(100%, 112dvh);
+  margin: 0 auto;
   border-radius: 14px;
   box-shadow: 0 0 0 3px #8a6424, 0 20px 60px #000a;
 }
