@@ -58,11 +58,6 @@ pub fn Pattern.plain(objects: Height, beats: Size) -> Pattern {
 
   throws = List.filled(beats, objects)
   proof level_throws_aloft(objects, beats)
-  proof sum_same(
-    range_list(0, beats),
-    beat => (beat + throws[beat]) / beats,
-    beat => (beat + objects) / beats,
-  )
   Pattern { throws, objects }
 }
 

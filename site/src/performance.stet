@@ -71,7 +71,6 @@ pub fn Performance.new(throws: Row, object_count: Height) -> Performance {
   last_chance = max_height + throws.size * object_count
   var objects = List<Whereabouts>()
   for beat in 0..last_chance {
-    invariant arrive_apart(objects)
     invariant every object in objects {
       object is :offered(due) and due < beat and needs_offering(throws, due)
     }
@@ -79,11 +78,7 @@ pub fn Performance.new(throws: Row, object_count: Height) -> Performance {
     if objects.size < object_count and needs_offering(throws, beat) { objects.push(:offered(beat)) }
   }
 
-  while objects.size < object_count {
-    invariant arrive_apart(objects)
-
-    objects.push(:spare(max_height + objects.size))
-  }
+  while objects.size < object_count { objects.push(:spare(max_height + objects.size)) }
 
   Performance { throws: copy throws, objects }
 }

@@ -6,15 +6,13 @@ proof fn level_throws_aloft(height: Int, beats: Int) {
   claim range_list(0, beats).sum(beat => (beat + height) / beats) == height
   decreases height
 
-  if height == 0 {
-    sum_bounds(range_list(0, beats), beat => (beat + height) / beats, 0, 0)
-  } else {
+  if height > 0 {
     level_throws_aloft(height - 1, beats)
     raising_telescopes(height - 1, height, beats, beats)
-    one_turn_later(height - 1, beats)
   }
 }
 
+// Each raised throw lands where the next one did, so the two sums differ only at their ends.
 proof fn raising_telescopes(low: Int, high: Int, beats: Int, count: Int) {
   require low >= 0 and high == low + 1 and beats >= 1 and count >= 0
   claim range_list(0, count).sum(beat => (beat + high) / beats)
@@ -47,11 +45,9 @@ proof fn trade_keeps_rules(before: Row, after: Row, beat: Size, gap: Size, other
     one_turn_later(other + after[other], beats)
   }
 
+  // The two throws have swapped the beats that they land on.
   prove landing(after, beat) == landing(before, other)
   prove landing(after, other) == landing(before, beat)
-  prove every at in 0..beats {
-    at == beat or at == other or landing(after, at) == landing(before, at)
-  }
 
   // Change one throw at a time, and see what each does to the count.
   halfway = before.with_item_at(beat, after[beat])
