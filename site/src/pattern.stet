@@ -30,7 +30,7 @@ pub spec fn objects_aloft(row: Row) -> Int {
 }
 
 // The beat of the loop on which a throw comes down.
-pub fn landing(row: Row, beat: Size) -> Size {
+fn landing(row: Row, beat: Size) -> Size {
   require beat < row.size
 
   (beat + row[beat]) % row.size
@@ -78,4 +78,5 @@ pub fn Pattern.trade_landings(edit self, beat: Size, gap: Size, lowest: Height, 
   proof trade_keeps_rules(before, @throws, beat, gap, other)
 }
 
+// Landing apart within one turn of the loop is enough to land apart forever.
 pub proof fn patterns_never_collide(pattern: Pattern) { claim never_collides(pattern.throws) }

@@ -19,6 +19,7 @@ pub type Round {
   // What a right answer would win now.
   pub readonly prize: Roses = most_roses,
 }
+  claim @pattern.objects == @act.objects and @pattern.throws.size == @act.beats
   claim @answer.size == @pattern.throws.size
   // A right answer is never turned down, and a wrong one is never applauded.
   claim if @phase == :missed { not is_same_loop(@answer, @pattern.throws) }
@@ -35,7 +36,6 @@ pub fn Round.new(act: Act, just_seen: Row?, edit rng: Rng) -> Round {
   }
 }
 
-pub fn Round.is_judged(self) -> Bool { @phase is :missed | :solved | :revealed }
 pub fn Round.is_over(self) -> Bool { @phase is :solved | :revealed }
 
 // Any look after the first costs a rose.
