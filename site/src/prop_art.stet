@@ -2,7 +2,13 @@
 import ./props { Prop }
 
 pub view PropArt(prop: Prop) {
-  <g stroke="#2b1719" stroke-width="1.6" stroke-linejoin="round" stroke-linecap="round">
+  <g
+    class="prop-{prop.name}"
+    stroke="#2b1719"
+    stroke-width="1.6"
+    stroke-linejoin="round"
+    stroke-linecap="round"
+  >
     match prop {
       :shoe => <Shoe/>
       :turnip => <Turnip/>

@@ -77,3 +77,15 @@ test "a finger that's interrupted leaves its arc where it had got to" {
   tab.point_at("Throw 1", box.width / 2.0, rung * 7.5)
   expect tab.texts(css(".knob")) == ["6", "3"]
 }
+
+test "a peek is free once there's only one rose left" {
+  tab = player.take_a_seat()
+  throws = player.study(tab, 2)
+  for button in ["Peek (costs a rose)", "Peek (costs a rose)", "Peek"] {
+    tab.click(button)
+    tab.click("I’ve got it")
+  }
+
+  player.answer(tab, throws)
+  expect tab.texts(css(".prize")) == ["You win 1 rose."]
+}

@@ -28,6 +28,8 @@ test "the objects that the card names are the ones that collide" {
   wait(beat)
   expect tab.texts(css(".juggler-wilf .burst")) == ["Bonk!"]
   wait(beat * 2)
+  expect tab.count(css(".juggler-wilf .object-0 .prop-shoe")) == 1
+  expect tab.count(css(".juggler-wilf .object-1 .prop-teapot")) == 1
   expect [0, 1].all(object => player.level_of(tab, "wilf", object) >= 580.0)
   expect [0, 1, 2].all(object => player.level_of(tab, "madame", object) <= 490.0)
 }
