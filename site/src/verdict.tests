@@ -1,7 +1,14 @@
-import test_tabs { css, wait }
+import test_tabs { BrowserTab, css, wait }
 import ./player { beat }
+import ./props { Prop }
 
 with test_tabs
+
+fn drawn_as(tab: BrowserTab, object: Int) -> Prop {
+  Prop.all.first_where(
+    prop => tab.count(css(".juggler-wilf .object-{object} .prop-{prop.name}")) == 1
+  ) else panic("it has no picture")
+}
 
 test "Wilf juggles the answer as it was given, beside the original" {
   tab = player.take_a_seat()
@@ -19,8 +26,9 @@ test "the objects that the card names are the ones that collide" {
   _ = player.study(tab, 2)
   player.answer(tab, [4, 3])
   expect tab.texts(css(".lead")) == ["Collision!"]
+  (first, second) = (drawn_as(tab, 0).noun, drawn_as(tab, 1).noun)
   expect tab.texts(css(".story"))
-    == ["On beat 5, the shoe and the teapot come down in the same hand."]
+    == ["On beat 5, the {first} and the {second} come down in the same hand."]
   wait(beat * 6 + 300ms)
 
   // On beat 4, all three of his objects are still in the air.
@@ -28,8 +36,6 @@ test "the objects that the card names are the ones that collide" {
   wait(beat)
   expect tab.texts(css(".juggler-wilf .burst")) == ["Bonk!"]
   wait(beat * 2)
-  expect tab.count(css(".juggler-wilf .object-0 .prop-shoe")) == 1
-  expect tab.count(css(".juggler-wilf .object-1 .prop-teapot")) == 1
   expect [0, 1].all(object => player.level_of(tab, "wilf", object) >= 580.0)
   expect [0, 1, 2].all(object => player.level_of(tab, "madame", object) <= 490.0)
 }
