@@ -30,6 +30,8 @@ pub fn starting_point(answer: Row, original: Row) -> Size? {
 }
 
 pub fn is_same_loop(answer: Row, original: Row) -> Bool {
+  claim result == any cut in 0..original.size { answer == original[cut..] + original[..cut] }
+
   starting_point(answer, original) is not none
 }
 

@@ -20,14 +20,30 @@ pub type Round {
   pub readonly prize: Roses = most_roses,
 }
   claim @pattern.objects == @act.objects and @pattern.throws.size == @act.beats
-  claim @answer.size == @pattern.throws.size
+  claim @answer.size == @pattern.throws.size and @offerings.size == @pattern.objects
   // A right answer is never turned down, and a wrong one is never applauded.
   claim if @phase == :missed { not is_same_loop(@answer, @pattern.throws) }
   claim if @phase == :solved { is_same_loop(@answer, @pattern.throws) }
   claim @prize >= 1
+  // Whatever the player does, the pattern that's judged is the one that was first shown.
+  claim every method {
+    identical(@pattern, old @pattern) and @act == old @act and @offerings == old @offerings
+  }
+  // The prize never rises, and no move costs more than one rose.
+  claim every method { old @prize - 1 <= @prize <= old @prize }
+  // A round that's over stays as it is, so one whose answer was told can never be solved.
+  claim every method {
+    if old @phase is :solved | :revealed { identical(self, old self) }
+  }
+  // There's no way back to the first look, which is free.
+  claim every method {
+    if @phase == :ready { old @phase == :ready }
+  }
 
 // The arcs start level, at the average height.
 pub fn Round.new(act: Act, just_seen: Row?, edit rng: Rng) -> Round {
+  claim result.act == act and result.phase == :ready and result.prize == 3
+
   Round {
     act,
     pattern: act.compose(just_seen, edit rng),
@@ -40,34 +56,47 @@ pub fn Round.is_over(self) -> Bool { @phase is :solved | :revealed }
 
 // Any look after the first costs a rose.
 pub fn Round.watch(edit self) {
+  claim @phase == if old @phase is :ready | :recalling { :watching } else { old @phase }
+  claim (@prize < old @prize) == (old @phase == :recalling and old @prize > 1)
+  claim @answer == old @answer
+
   if @phase is not (:ready | :recalling) { return }
-  if @phase == :recalling { @forfeit_rose() }
+  if @phase == :recalling { @prize = after_forfeit(@prize) }
   @phase = :watching
 }
 
 pub fn Round.drop_curtain(edit self) {
+  claim @phase == if old @phase is :watching | :missed { :recalling } else { old @phase }
+  claim @prize == old @prize and @answer == old @answer
+
   if @phase is :watching | :missed { @phase = :recalling }
 }
 
 pub fn Round.set_throw(edit self, beat: Size, height: Height) {
+  claim @phase == old @phase and @prize == old @prize
+
   if @phase == :recalling { @answer[beat] = height }
 }
 
 pub fn Round.submit(edit self) {
-  claim if old @phase == :recalling { @phase is :solved | :missed }
-  claim @answer == old @answer and identical(@pattern, old @pattern)
+  claim if old @phase == :recalling { @phase is :solved | :missed } else { @phase == old @phase }
+  claim (@prize < old @prize) == (old @phase == :recalling and @phase == :missed and old @prize > 1)
+  claim @answer == old @answer
 
   if @phase != :recalling { return }
   if is_same_loop(@answer, @pattern.throws) {
     @phase = :solved
   } else {
     @phase = :missed
-    @forfeit_rose()
+    @prize = after_forfeit(@prize)
   }
 }
 
 pub fn Round.give_up(edit self) {
+  claim @phase == if old @phase == :missed { :revealed } else { old @phase }
+  claim @prize == old @prize and @answer == old @answer
+
   if @phase == :missed { @phase = :revealed }
 }
 
-fn Round.forfeit_rose(edit self) { @prize = max(@prize - 1, 1) }
+fn after_forfeit(prize: Roses) -> Roses { max(prize - 1, 1) }
