@@ -1,7 +1,7 @@
 // The evening's program, and how each act's pattern is made up.
 import random { Rng }
 import ./loops
-import ./pattern { Height, Pattern, Row }
+import ./pattern { Height, Pattern, Row, max_height, stays_within }
 
 // How much help the juggler gives while she performs.
 pub table Help | promise: Str {
@@ -24,10 +24,19 @@ pub table Act | numeral: Str | title: Str | objects: Height | beats: LoopLength 
   finale    | "VIII" | "The Grand Finale"        | 5 | 4 | 1 | 7 | :bare
 }
 
+// She calls out her throws only at first, and gives no help in two acts, of which one is the
+// finale.
+claim every act: Act { (act.help == :called) == (Int(act) < 2) }
+claim every act: Act { (act.help == :bare) == (act is :no_net | :finale) }
+
 pub fn Act.next(self) -> Act? { Act.all.get(Int(self) + 1) }
 
-// Time enough to take in the offerings, and then to go round the loop at least five times.
-pub fn Act.beats_on_stage(self) -> Int { 12 + 5 * @beats }
+pub fn Act.beats_on_stage(self) -> Int {
+  // She has time to take in the offerings, and then to go round the loop at least five times.
+  claim (result - max_height) / @beats >= 5
+
+  12 + 5 * @beats
+}
 
 const trades_in_a_shuffle = 60
 const max_shuffles = 200
@@ -37,9 +46,12 @@ const max_shuffles = 200
 pub fn Act.compose(self, just_seen: Row?, edit rng: Rng) -> Pattern {
   claim result.throws.sum() == @objects * result.throws.size
   claim result.objects == @objects and result.throws.size == @beats
+  claim stays_within(result.throws, @lowest, @highest)
 
   var composed = Pattern.plain(@objects, @beats)
   for _ in 0..max_shuffles {
+    invariant stays_within(composed.throws, @lowest, @highest)
+
     @shuffle(edit composed, edit rng)
     is_stale = just_seen is some(seen) and loops.is_same_loop(composed.throws, seen)
     if not is_stale and not loops.repeats_itself(composed.throws) { break }
@@ -51,6 +63,9 @@ pub fn Act.compose(self, just_seen: Row?, edit rng: Rng) -> Pattern {
 fn Act.shuffle(self, edit composed: Pattern, edit rng: Rng) {
   claim composed.objects == old composed.objects
     and composed.throws.size == old composed.throws.size
+  claim if stays_within(old composed.throws, @lowest, @highest) {
+    stays_within(composed.throws, @lowest, @highest)
+  }
 
   for _ in 0..trades_in_a_shuffle {
     beat = rng.below(@beats)

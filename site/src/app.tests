@@ -1,7 +1,11 @@
-import test_tabs { css, open_tab, wait }
+import test_tabs { BrowserTab, css, open_tab, wait }
 import ./player
 
 with test_tabs
+
+fn time_left(tab: BrowserTab) -> F64 {
+  tab.attribute(css("progress"), "value")?.to_float() else panic("the countdown has no value")
+}
 
 test "she warms up for as long as it takes to read the card" {
   tab = open_tab("/")
@@ -24,6 +28,21 @@ test "the curtain drops by itself, but not while the tab is hidden" {
   expect tab.count(css(".curtain.down")) == 1
 }
 
+test "a loop of any length goes round five times once the objects are in, and then the curtain drops" {
+  (ticket, beats) = each((1, 2), (2, 3), (8, 4), (7, 5))
+  tab = player.take_a_seat()
+  tab.set_frame_rate(4)
+  player.choose_ticket(tab, ticket)
+  tab.click("Start the act")
+  expect time_left(tab) == 1.0
+
+  // The curtain takes three beats to rise, and the objects take up to seven to come in.
+  wait(player.beat * (3 + 7 + 5 * beats))
+  expect tab.count(css(".curtain.down")) == 0 and 0.0 < time_left(tab) < 0.25
+  wait(player.beat * 6)
+  expect tab.count(css(".curtain.down")) == 1
+}
+
 test "what she calls, and what a screen reader hears, is what she throws" {
   tab = player.take_a_seat()
   player.choose_ticket(tab, 2)
@@ -38,18 +57,32 @@ test "what she calls, and what a screen reader hears, is what she throws" {
   }
 }
 
+const called = "She calls out each throw."
+const traced = "She keeps quiet, but each throw leaves a colored trail."
+const bare = "No calls and no trails. Watch which line each throw reaches."
+
 test "each act gives the help that it promises" {
   (ticket, promise, calls, trails) = each(
-    (2, "She calls out each throw.", 1, 3),
-    (3, "She keeps quiet, but each throw leaves a colored trail.", 0, 3),
-    (6, "No calls and no trails. Watch which line each throw reaches.", 0, 0),
+    (1, called, 1, 3),
+    (2, called, 1, 3),
+    (3, traced, 0, 3),
+    (4, traced, 0, 3),
+    (5, traced, 0, 4),
+    (6, bare, 0, 0),
+    (7, traced, 0, 4),
+    (8, bare, 0, 0),
   )
   tab = player.take_a_seat()
+  tab.set_frame_rate(4)
   player.choose_ticket(tab, ticket)
   tab.click("Start the act")
   wait(7s)
   expect tab.is_visible(promise)
   expect tab.count(css(".call")) == calls and tab.count(css(".trail")) == trails
+
+  // A screen reader hears her throws in every act, and they stay off the screen.
+  expect tab.count(css(".spoken.sr-only span")) == 1
+  expect tab.is_visible("An empty hand, at her hip") == (ticket is 4 | 6 | 7)
 }
 
 test "on a small phone, nothing spills out and the stage comes back into view" {

@@ -29,6 +29,10 @@ pub spec fn objects_aloft(row: Row) -> Int {
   range_list(0, row.size).sum(beat => (beat + row[beat]) / row.size)
 }
 
+pub spec fn stays_within(row: Row, lowest: Height, highest: Height) -> Bool {
+  every height in row { lowest <= height <= highest }
+}
+
 // The beat of the loop on which a throw comes down.
 fn landing(row: Row, beat: Size) -> Size {
   require beat < row.size
@@ -67,6 +71,7 @@ pub fn Pattern.plain(objects: Height, beats: Size) -> Pattern {
 pub fn Pattern.trade_landings(edit self, beat: Size, gap: Size, lowest: Height, highest: Height) {
   require beat < @throws.size and 0 < gap < @throws.size
   claim @objects == old @objects and @throws.size == old @throws.size
+  claim if stays_within(old @throws, lowest, highest) { stays_within(@throws, lowest, highest) }
 
   other = (beat + gap) % @throws.size
   longer = @throws[other] + gap
