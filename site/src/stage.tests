@@ -1,7 +1,17 @@
-import test_tabs { css, wait }
+import test_tabs { BrowserTab, css, wait }
 import ./player
 
 with test_tabs
+
+// The height whose color each throw on the placard has.
+fn placard_colors(tab: BrowserTab, artist: Str) -> List<Int> {
+  throws = ".placard-{artist} .throw"
+  List.filled_by(tab.count(css(throws)), place => {
+    [0, 1, 2, 3, 4, 5, 6, 7].first_where(
+      height => tab.count(css("{throws}:nth-of-type({place + 1}).height-{height}")) == 1
+    ) else panic("it has no color")
+  })
+}
 
 test "a throw peaks on the line that has its number, and leaves a trail of that color" {
   height = each(2, 5, 7)
@@ -29,4 +39,51 @@ test "nothing of the act shows while the curtain is down" {
   tab.click("I’ve got it")
   wait(1s)
   expect not tab.is_visible(css(".call")) and not tab.is_visible(css(".object"))
+}
+
+test "a miss gives no more help than the act does, until the round is over" {
+  (ticket, beats, objects, trails) = each((2, 3, 3, 3), (7, 5, 4, 4), (6, 3, 3, 0), (8, 4, 5, 0))
+  tab = player.take_a_seat()
+  player.choose_ticket(tab, ticket)
+  throws = player.study(tab, beats)
+  tab.set_frame_rate(4)
+  tab.click("Send Wilf on")
+  wait(7s)
+  expect tab.texts(css(".placard-madame .throw")).join("") == "?".repeat(beats)
+  expect placard_colors(tab, "madame") == List.filled(beats, 0)
+  expect tab.count(css(".juggler-madame .trail")) == trails and tab.count(css(".call")) == 0
+  expect not tab.has_text(css("main"), "She threw")
+
+  // Wilf's throws are the player's own, and so are no secret.
+  expect placard_colors(tab, "wilf") == List.filled(beats, objects)
+  expect tab.count(css(".juggler-wilf .trail")) == objects
+
+  tab.click("Tell me the answer")
+  expect tab.texts(css(".placard-madame .throw")) == player.written(throws)
+  expect placard_colors(tab, "madame") == throws
+  expect tab.count(css(".juggler-madame .trail")) == objects
+  expect tab.has_text(css("main"), "She threw")
+}
+
+test "a placard lights the throw that's being made" {
+  tab = player.take_a_seat()
+  player.choose_ticket(tab, 2)
+  for button in ["Start the act", "I’ve got it", "Send Wilf on"] { tab.click(button) }
+  wait(player.beat * 2 + 300ms)
+  expect tab.count(css(".lit")) == 0
+  for place in [1, 2, 3, 1] {
+    wait(player.beat)
+    expect tab.count(css(".lit")) == 2 and tab.count(css(".lit:nth-of-type({place})")) == 2
+  }
+}
+
+test "after a miss both play on until the player is ready, and a peek shows her alone" {
+  tab = player.take_a_seat()
+  tab.set_frame_rate(4)
+  for button in ["Start the act", "I’ve got it", "Send Wilf on"] { tab.click(button) }
+  wait(20s)
+  expect tab.count(css(".juggler")) == 2 and tab.count(css(".curtain.down")) == 0
+  tab.click("Try again")
+  tab.click("Peek (costs a rose)")
+  expect tab.count(css(".juggler")) == 1 and tab.is_visible(css(".juggler-madame"))
 }
