@@ -2,6 +2,8 @@
 // Both jugglers are played by this code, so neither is favored.
 import ./pattern { Height, Row, height_on, max_height, never_collides }
 
+part proofs/offerings
+
 pub type Whereabouts =
   // The audience tosses it up, to reach a hand on this beat.
   | offered(due: Size)
@@ -60,6 +62,34 @@ spec fn arrive_apart(objects: [Whereabouts]) -> Bool {
 fn needs_offering(throws: Row, beat: Size) -> Bool {
   height_on(throws, beat) > 0
     and every earlier in 0..beat { earlier + height_on(throws, earlier) != beat }
+}
+
+// How many objects the audience has to offer, for every throw before this beat to be made.
+pub spec fn offerings_before(throws: Row, beat: Size) -> Int {
+  if beat == 0 { return 0 }
+  offerings_before(throws, beat - 1) + Int(needs_offering(throws, beat - 1))
+}
+
+// Before this beat, no two throws have come down together, and none has come down on a rest.
+pub spec fn lands_apart_before(throws: Row, beat: Size) -> Bool {
+  every second in 0..beat {
+    every first in 0..second {
+      second + height_on(throws, second) >= beat
+        or first + height_on(throws, first) != second + height_on(throws, second)
+    }
+  }
+}
+
+// Once the highest throw is down, a row that can be juggled has taken in as many objects as its
+// throws average, and it never wants another.
+pub proof fn offerings_match_average(throws: Row, beat: Size) {
+  require never_collides(throws) and beat >= max_height
+  claim offerings_before(throws, beat) * throws.size == throws.sum()
+
+  offerings_stop(throws, beat)
+  flight_adds_up(throws, throws.size)
+  same_a_turn_later(throws, max_height, max_height)
+  any_turn_has_the_same_sum(throws, max_height)
 }
 
 // The juggler starts with empty hands, and the audience fills each gap until it runs out of
