@@ -13,6 +13,15 @@ pub type Row = List<Height> where it.size >= 1
 
 pub fn height_on(row: Row, beat: Size) -> Height { row[beat % row.size] }
 
+// The claims all read a row through `height_on`, so this says what it gives: the row, over and
+// over.
+pub proof fn rows_loop(row: Row, beat: Size) {
+  claim height_on(row, beat)
+    == if beat < row.size { row[beat] } else { height_on(row, beat - row.size) }
+
+  if beat >= row.size { one_turn_later(beat - row.size, row.size) }
+}
+
 // However long the row is repeated, no two throws land on the same beat. A rest counts as landing
 // on its own beat, so nothing lands on a rest either.
 pub spec fn never_collides(row: Row) -> Bool {
@@ -21,6 +30,11 @@ pub spec fn never_collides(row: Row) -> Bool {
       first == second or first + height_on(row, first) != second + height_on(row, second)
     }
   }
+}
+
+// The two rules of a pattern for that many objects.
+pub spec fn is_pattern_for(row: Row, objects: Int) -> Bool {
+  never_collides(row) and row.sum() == objects * row.size
 }
 
 // The objects that are in the air as one turn of the loop ends. A throw that stays up past the ends

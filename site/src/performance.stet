@@ -1,8 +1,9 @@
 // What happens, beat by beat, when someone tries to juggle a row with a given number of objects.
 // Both jugglers are played by this code, so neither is favored.
-import ./pattern { Height, Row, height_on, max_height, never_collides }
+import ./pattern { Height, Row, height_on, is_pattern_for, max_height, never_collides }
 
 part proofs/offerings
+part proofs/performance
 
 pub type Whereabouts =
   // The audience tosses it up, to reach a hand on this beat.
@@ -41,6 +42,19 @@ pub type Performance {
     every object in @objects { object is not :fallen(_) }
   }
   claim if never_collides(@throws) { arrive_apart(@objects) }
+  // No two objects are on the same throw, or are offered for the same beat.
+  claim every i, first in @objects {
+    every j, second in @objects { i == j or first.arrival() is none or first != second }
+  }
+  // The audience fills the first gaps, one for each object, and no others.
+  claim every object in @objects {
+    if object is :offered(due) { offerings_before(@throws, due) < @objects.size }
+  }
+  claim fills_gaps(@objects, @throws, @next_beat)
+  // Until something goes wrong, every throw that's due to be in the air is.
+  claim if goes_well_before(@throws, @objects.size, @next_beat) {
+    has_every_throw(@objects, @throws, @next_beat)
+  }
 
 spec fn follows_row(object: Whereabouts, throws: Row, next_beat: Size) -> Bool {
   match object {
@@ -58,6 +72,24 @@ spec fn arrive_apart(objects: [Whereabouts]) -> Bool {
   }
 }
 
+spec fn fills_gaps(objects: [Whereabouts], throws: Row, next_beat: Size) -> Bool {
+  every due: Size {
+    if due >= next_beat
+        and needs_offering(throws, due)
+        and offerings_before(throws, due) < objects.size {
+      objects[offerings_before(throws, due)] == :offered(due)
+    }
+  }
+}
+
+spec fn has_every_throw(objects: [Whereabouts], throws: Row, next_beat: Size) -> Bool {
+  every beat in 0..next_beat {
+    if beat + height_on(throws, beat) >= next_beat {
+      objects.has(:thrown(beat, height_on(throws, beat)))
+    }
+  }
+}
+
 // Whether the beat calls for a throw, and no earlier throw comes down in time for it.
 fn needs_offering(throws: Row, beat: Size) -> Bool {
   height_on(throws, beat) > 0
@@ -66,6 +98,8 @@ fn needs_offering(throws: Row, beat: Size) -> Bool {
 
 // How many objects the audience has to offer, for every throw before this beat to be made.
 pub spec fn offerings_before(throws: Row, beat: Size) -> Int {
+  claim result >= 0
+
   if beat == 0 { return 0 }
   offerings_before(throws, beat - 1) + Int(needs_offering(throws, beat - 1))
 }
@@ -78,6 +112,11 @@ pub spec fn lands_apart_before(throws: Row, beat: Size) -> Bool {
         or first + height_on(throws, first) != second + height_on(throws, second)
     }
   }
+}
+
+// Before this beat, the row has neither collided nor asked for more objects than there are.
+pub spec fn goes_well_before(throws: Row, object_count: Int, beat: Size) -> Bool {
+  lands_apart_before(throws, beat) and offerings_before(throws, beat) <= object_count
 }
 
 // Once the highest throw is down, a row that can be juggled has taken in as many objects as its
@@ -95,20 +134,43 @@ pub proof fn offerings_match_average(throws: Row, beat: Size) {
 // The juggler starts with empty hands, and the audience fills each gap until it runs out of
 // objects.
 pub fn Performance.new(throws: Row, object_count: Height) -> Performance {
-  claim result.throws == throws and result.objects.size == object_count
+  claim result.throws == throws and result.objects.size == object_count and result.next_beat == 0
+
+  // A row that can be juggled takes in all of the objects, unless there are more than it averages.
+  claim if never_collides(throws) {
+    (every object in result.objects { object is :offered(_) })
+      == (object_count * throws.size <= throws.sum())
+  }
+
+  claim every object in result.objects { object is :offered(_) | :spare(_) }
 
   // Once the highest throw is down, a row has a gap in every turn or else in none.
   last_chance = max_height + throws.size * object_count
   var objects = List<Whereabouts>()
   for beat in 0..last_chance {
-    invariant every object in objects {
-      object is :offered(due) and due < beat and needs_offering(throws, due)
+    invariant objects.size == min(offerings_before(throws, beat), object_count)
+    invariant every place, object in objects {
+      object is :offered(due)
+        and due < beat
+        and needs_offering(throws, due)
+        and offerings_before(throws, due) == place
     }
 
     if objects.size < object_count and needs_offering(throws, beat) { objects.push(:offered(beat)) }
   }
 
-  while objects.size < object_count { objects.push(:spare(max_height + objects.size)) }
+  proof no_gap_is_missed(objects, throws, object_count, last_chance)
+  spec offered = objects
+  while objects.size < object_count {
+    invariant offered.size <= objects.size <= object_count
+    invariant every place, object in objects {
+      if place < offered.size { object == offered[place] } else { object is :spare(_) }
+    }
+
+    objects.push(:spare(max_height + objects.size))
+  }
+
+  prove if offered.size < object_count { objects[offered.size] is :spare(_) }
 
   Performance { throws: copy throws, objects }
 }
@@ -118,12 +180,32 @@ pub fn Performance.step(edit self) -> Outcome {
   claim @objects.size == old @objects.size and @throws == old @throws
   claim if result is :threw(height) { height == height_on(@throws, old @next_beat) }
   claim if never_collides(@throws) { result is not (:collided(_, _) | :dropped(_)) }
+  claim @next_beat == old @next_beat + 1
+
+  // With the objects that a pattern is for, every throw is made and no hand is left wanting.
+  claim if is_pattern_for(@throws, @objects.size) {
+    result
+      == if height_on(@throws, old @next_beat) == 0 {
+        :rested
+      } else {
+        :threw(height_on(@throws, old @next_beat))
+      }
+  }
+
+  // Any other row comes to grief on the very beat where it first goes wrong.
+  claim if goes_well_before(@throws, @objects.size, old @next_beat) {
+    (result is :rested | :threw(_)) == goes_well_before(@throws, @objects.size, @next_beat)
+  }
 
   beat = @next_beat
   outcome = outcome_of(@objects, beat, height_on(@throws, beat))
   fate: Whereabouts = if outcome is :threw(height) { :thrown(beat, height) } else { :fallen(beat) }
+  spec before = self
   @objects = @objects.map(object => if object.arrival() == beat { fate } else { object })
   @next_beat += 1
+  proof outcome_follows_row(before, @next_beat)
+  proof patterns_go_well(@throws, @objects.size, beat)
+  proof patterns_go_well(@throws, @objects.size, @next_beat)
   outcome
 }
 
