@@ -131,6 +131,26 @@ pub proof fn offerings_match_average(throws: Row, beat: Size) {
   any_turn_has_the_same_sum(throws, max_height)
 }
 
+// A row that gets through one turn after the highest throw is down never collides or runs short.
+pub proof fn a_good_start_lasts(throws: Row, object_count: Height, beat: Size) {
+  require beat >= max_height + throws.size
+  claim if goes_well_before(throws, object_count, beat) {
+    never_collides(throws) and throws.sum() <= object_count * throws.size
+  }
+
+  if goes_well_before(throws, object_count, beat) {
+    prove every second: Size {
+      every first in 0..second {
+        first + height_on(throws, first) != second + height_on(throws, second)
+      }
+    } by {
+      collisions_come_early(throws, beat, second)
+    }
+
+    offerings_match_average(throws, beat)
+  }
+}
+
 // The juggler starts with empty hands, and the audience fills each gap until it runs out of
 // objects.
 pub fn Performance.new(throws: Row, object_count: Height) -> Performance {

@@ -1,6 +1,6 @@
 // Finding what goes wrong with a row, by playing it through ahead of time.
-import ./pattern { Height, Row, max_height }
-import ./performance { Outcome, Performance }
+import ./pattern { Height, Row, is_pattern_for, max_height }
+import ./performance { Outcome, Performance, a_good_start_lasts, goes_well_before }
 import ./props { Prop }
 
 pub type Trouble =
@@ -17,6 +17,9 @@ pub fn Trouble.beat(self) -> Size {
 
 // The first fall, since that's what an audience remembers, or else the first of anything amiss.
 pub fn find(throws: Row, object_count: Height) -> Trouble? {
+  // Every row gets Wilf into trouble, unless it's a pattern for just that many objects.
+  claim (result is none) == is_pattern_for(throws, object_count)
+
   var performance = Performance(throws, object_count)
   for object, whereabouts in performance.objects {
     if whereabouts is :spare(due) { return :spare(due, object) }
@@ -25,7 +28,15 @@ pub fn find(throws: Row, object_count: Height) -> Trouble? {
   // This is long enough for every object to come in, and then to visit each beat of the loop.
   beats = max_height + throws.size * (object_count + max_height)
   var first_gap: Trouble? = none
-  for beat in 0..=beats {
+  for beat in 0..beats + 1 {
+    invariant performance.throws == throws and performance.objects.size == object_count
+    invariant performance.next_beat == beat
+    invariant if first_gap is none {
+      goes_well_before(throws, object_count, beat)
+    } else {
+      not is_pattern_for(throws, object_count)
+    }
+
     match performance.step() {
       :collided(first, second) => return :collision(beat, first, second)
       :dropped(object) => return :drop(beat, object)
@@ -34,6 +45,7 @@ pub fn find(throws: Row, object_count: Height) -> Trouble? {
     }
   }
 
+  proof a_good_start_lasts(throws, object_count, beats + 1)
   first_gap
 }
 

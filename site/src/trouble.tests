@@ -13,7 +13,7 @@ test "each kind of trouble is told with its beat and its objects" {
 }
 
 test "a row is free of trouble just when it's a pattern for that many objects" {
-  object_count = each(3, 4, 5)
+  object_count = each(0..=7)
   for row in rows.all_rows(each(1..=5)) {
     is_sound = rows.can_be_juggled(row) and row.sum() == object_count * row.size
     expect (find(row, object_count) is none) == is_sound
@@ -25,4 +25,17 @@ test "no fall comes too late to be found" (row: Row, object_count: Height) {
   for _ in 0..30 * row.size { _ = performance.step() }
   has_fall = performance.objects.any(object => object is :fallen(_))
   expect has_fall == (find(row, object_count) is some(:collision(_, _, _) | :drop(_, _)))
+}
+
+test "the trouble that's named is what happens on that beat" (row: Row, object_count: Height) {
+  grief = find(row, object_count) else return
+  var performance = Performance(row, object_count)
+  for _ in 0..grief.beat() { _ = performance.step() }
+  outcome = performance.step()
+  expect match grief {
+    :collision(_, first, second) => outcome == :collided(first, second)
+    :drop(_, object) => outcome == :dropped(object)
+    :empty_hand(_) => outcome == :empty_handed
+    :spare(beat, object) => performance.objects[object] == :spare(beat)
+  }
 }

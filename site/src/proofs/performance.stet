@@ -160,3 +160,23 @@ proof fn outcome_follows_row(performance: Performance, next: Size) {
     }
   }
 }
+
+// Two throws that collide would have collided a turn earlier too.
+proof fn collisions_come_early(throws: Row, beat: Size, second: Size) {
+  require beat >= max_height + throws.size and lands_apart_before(throws, beat)
+  claim every first in 0..second {
+    first + height_on(throws, first) != second + height_on(throws, second)
+  }
+
+  decreases second
+
+  if second >= throws.size {
+    collisions_come_early(throws, beat, second - throws.size)
+    pattern.rows_loop(throws, second)
+    prove every first in throws.size..second {
+      height_on(throws, first) == height_on(throws, first - throws.size)
+    } by {
+      pattern.rows_loop(throws, first)
+    }
+  }
+}
