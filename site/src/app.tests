@@ -15,6 +15,14 @@ test "she warms up for as long as it takes to read the card" {
   expect tab.is_visible("Start the act")
 }
 
+test "she warms up with level throws that keep all of the act's objects going" {
+  (ticket, objects) = each((2, 3), (5, 4), (8, 5))
+  tab = player.take_a_seat()
+  player.choose_ticket(tab, ticket)
+  expect player.count_throws(tab, "madame", 5) == List.filled(5, objects)
+  expect tab.count(css(".object")) == objects
+}
+
 test "the curtain drops by itself, but not while the tab is hidden" {
   tab = open_tab("/")
   tab.set_frame_rate(4)

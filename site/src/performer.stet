@@ -1,6 +1,7 @@
 // A performance with a clock, so that it can be drawn between its beats.
-import ./pattern { Height, Row }
-import ./performance { Outcome, Performance }
+import ./acts { Act }
+import ./pattern { Height, Row, is_pattern_for, max_height, never_collides }
+import ./performance { Outcome, Performance, offerings_match_average }
 import ./trouble { Trouble }
 
 // The beats before the first throw, in which the curtain rises and the audience takes aim.
@@ -14,12 +15,52 @@ pub type Performer {
   pub readonly time: F64 = -lead_in,
   pub readonly latest: Outcome? = none,
 }
+  claim (@trouble is none) == is_pattern_for(@performance.throws, @performance.objects.size)
+  // Starting over changes neither the row nor the number of objects.
+  claim every method {
+    @performance.throws == old @performance.throws
+      and @performance.objects.size == old @performance.objects.size
+  }
 
 pub fn Performer.new(throws: Row, object_count: Height) -> Performer {
+  claim result.performance.throws == throws and result.performance.objects.size == object_count
+
   Performer {
     performance: Performance(throws, object_count),
     trouble: trouble.find(throws, object_count),
   }
+}
+
+// She warms up with level throws, which give nothing away, and is already under way.
+pub fn warming_up(act: Act) -> Performer {
+  claim result.performance.objects.size == act.objects and result.trouble is none
+
+  var performer = Performer([act.objects], act.objects)
+  _ = performer.advance(10.0)
+  performer
+}
+
+// Wilf at rehearsal.
+pub fn attempting(throws: Row) -> Performer {
+  claim result.performance.throws == throws
+
+  // He's given as many objects as the throws average, rounded up.
+  claim 0 <= result.performance.objects.size * throws.size - throws.sum() < throws.size
+
+  // So he never fails at a row that can be juggled, and always does at one that can't.
+  claim (result.trouble is none) == never_collides(throws)
+
+  prove if never_collides(throws) {
+    throws.sum().ceil_div(throws.size) * throws.size == throws.sum()
+  } by {
+    offerings_match_average(throws, max_height)
+  }
+
+  var performer = Performer(throws, throws.sum().ceil_div(throws.size))
+
+  // There's no curtain to wait for.
+  _ = performer.advance(1.0)
+  performer
 }
 
 // Lets time pass, and returns what happened in it. A while after coming to grief, the performer

@@ -1,7 +1,7 @@
 // The state of the rehearsal, where Wilf tries any row and nothing is at stake.
 import ./pattern { Height, Row }
 import ./performance { Outcome }
-import ./performer { Performer }
+import ./performer { Performer, attempting }
 import ./tempo
 
 pub const longest_row = 5
@@ -9,15 +9,6 @@ pub const longest_row = 5
 pub var is_open = false
 pub var wilf = attempting([4, 4, 1])
 pub live row = @wilf.performance.throws
-
-// He's given as many objects as the throws average, rounded up.
-fn attempting(throws: Row) -> Performer {
-  var performer = Performer(throws, throws.sum().ceil_div(throws.size))
-
-  // There's no curtain to wait for.
-  _ = performer.advance(1.0)
-  performer
-}
 
 pub fn open() { @is_open = true }
 pub fn close() { @is_open = false }

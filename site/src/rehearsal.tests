@@ -37,3 +37,23 @@ test "an act waits while the player is at rehearsal" {
   player.choose_ticket(tab, 1)
   expect tab.is_visible("I’ve got it")
 }
+
+test "an average that isn't whole is rounded up to count his objects" {
+  tab = player.take_a_seat()
+  tab.click("Rehearsal")
+  player.set_arcs(tab, [4, 3, 3])
+  expect tab.count(css(".object")) == 4
+  player.set_arcs(tab, [1, 0, 0])
+  expect tab.count(css(".object")) == 1
+  expect tab.texts(css(".story"))
+    == ["Dropped! On beat 2 his hand is resting, so he drops the shoe."]
+}
+
+test "he rehearses with the curtain up, and the act's curtain is still down afterward" {
+  tab = player.take_a_seat()
+  for button in ["Start the act", "I’ve got it", "Rehearsal", "Cascade"] { tab.click(button) }
+  expect tab.count(css(".curtain.down")) == 0 and tab.count(css(".juggler-madame")) == 0
+  expect player.count_throws(tab, "wilf", 2) == [3, 3]
+  player.choose_ticket(tab, 1)
+  expect tab.count(css(".curtain.down")) == 1
+}

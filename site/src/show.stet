@@ -4,7 +4,7 @@ import ./acts { Act }
 import ./band
 import ./pattern { Height, Row }
 import ./performance { Outcome }
-import ./performer { Performer }
+import ./performer { Performer, warming_up }
 import ./round { Round }
 import ./tempo
 import ./winnings
@@ -19,13 +19,6 @@ pub live time_used = max(@madame.time, 0.0) / F64(@round.act.beats_on_stage())
 fn deal(act: Act, just_seen: Row?) -> Round {
   var rng = random.new(Random.below(1 << 48))
   Round(act, just_seen, edit rng)
-}
-
-// She warms up with level throws, which give nothing away, and is already under way.
-fn warming_up(act: Act) -> Performer {
-  var performer = Performer([act.objects], act.objects)
-  _ = performer.advance(10.0)
-  performer
 }
 
 pub fn begin(act: Act) {
