@@ -14,6 +14,7 @@ pub fn Bouquet.total(self) -> Int { Act.all.sum(act => Int(@roses_for(act))) }
 
 pub fn Bouquet.award(edit self, act: Act, roses: Roses) {
   claim @roses_for(act) == max(old @roses_for(act), roses)
+  claim every other: Act { other == act or @roses_for(other) == old @roses_for(other) }
 
   // Playing on never costs a rose that has been won.
   claim every other: Act { @roses_for(other) >= old @roses_for(other) }
@@ -33,3 +34,11 @@ test "only an act's best go counts" {
   bouquet.award(:mime, 2)
   expect bouquet.total() == 5 and bouquet.first_unwon() == :waltz
 }
+
+test "someone who has won every act picks up at the first" {
+  var bouquet = Bouquet {}
+  for act in Act.all { bouquet.award(act, 1) }
+  expect bouquet.first_unwon() == :opener
+}
+
+expect Bouquet { best: Map.of(["waltz", "no_such_act"], name => (Text(name), 2)) }.total() == 2

@@ -62,3 +62,7 @@ pub fn written(throws: [Int]) -> List<Text> { throws.map(height => "{height}") }
 pub fn choose_ticket(tab: BrowserTab, place: Int) {
   tab.click(css("[role=tab]:nth-child({place})"))
 }
+
+pub fn roses_on_ticket(tab: BrowserTab, place: Int) -> Int {
+  tab.count(css("[role=tab]:nth-child({place}) .rose-row > g:not(.missing)"))
+}

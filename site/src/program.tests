@@ -1,11 +1,7 @@
-import test_tabs { BrowserTab, css }
-import ./player
+import test_tabs { css }
+import ./player { roses_on_ticket }
 
 with test_tabs
-
-fn roses_on_ticket(tab: BrowserTab, place: Int) -> Int {
-  tab.count(css("[role=tab]:nth-child({place}) .rose-row > g:not(.missing)"))
-}
 
 test "roses are won, kept after a reload, and lead on to the next act" {
   tab = player.take_a_seat()

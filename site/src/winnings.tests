@@ -1,0 +1,68 @@
+import test_tabs { BrowserTab, css, open_blank_tab }
+import ./player
+
+with test_tabs
+
+fn come_back_with(saved_text: Str) -> BrowserTab {
+  tab = open_blank_tab()
+  tab.store(:local, "roses", saved_text)
+  tab.visit("/")
+  tab.set_frame_rate(10)
+  tab
+}
+
+fn first_three(tab: BrowserTab) -> List<Int> {
+  [1, 2, 3].map(place => player.roses_on_ticket(tab, place))
+}
+
+test "saved roses are shown, and those for an act that isn't on the program are passed over" {
+  tab = come_back_with(`{"best":{"opener":3,"mime":1,"sword_swallowing":2}}`)
+  expect first_three(tab) == [3, 0, 1]
+  expect tab.texts(css("h2")) == ["The Greengrocer’s Waltz"]
+}
+
+test "saved roses that are damaged or out of range count as none, and are set aside by the next win" {
+  damaged = each(
+    `{"best":{"opener":4,"mime":1}}`,
+    `{"best":{"opener":-1}}`,
+    `{"best":{"opener":1.5}}`,
+    `{"best":{"opener":99999999999999999999}}`,
+    `{"best":{"opener":"3"}}`,
+    `{"best":[3]}`,
+    `{"best":{"opener":3`,
+    "null",
+  )
+  tab = come_back_with(damaged)
+  expect first_three(tab) == [0, 0, 0] and tab.texts(css("h2")) == ["The Curtain-Raiser"]
+  expect tab.stored(:local, "roses") == damaged
+  player.answer(tab, player.study(tab, 2))
+  tab.reload()
+  expect first_three(tab) == [3, 0, 0]
+  expect tab.stored(:local, "roses.unread") == damaged
+}
+
+test "a win keeps the roses that another window saved a moment before" {
+  tab = player.take_a_seat()
+  throws = player.study(tab, 2)
+  tab.store(:local, "roses", `{"best":{"waltz":2}}`, is_heard: false)
+  player.answer(tab, throws)
+  tab.reload()
+  expect first_three(tab) == [3, 2, 0]
+}
+
+test "an encore that goes worse doesn't cost the roses already won" {
+  tab = come_back_with(`{"best":{"opener":3}}`)
+  player.choose_ticket(tab, 1)
+  throws = player.study(tab, 2)
+  for button in ["Send Wilf on", "Try again"] { tab.click(button) }
+  player.answer(tab, throws)
+  expect tab.texts(css(".prize")) == ["You win 2 roses."] and first_three(tab) == [3, 0, 0]
+}
+
+test "the show goes on when the roses can't be saved, and the player is told" {
+  tab = player.take_a_seat()
+  tab.set_storage_full(true)
+  player.answer(tab, player.study(tab, 2))
+  expect tab.is_visible("Bravo!") and first_three(tab) == [3, 0, 0]
+  expect tab.has_text(css("[role=alert]"), "couldn't be saved")
+}
