@@ -5,7 +5,13 @@ import ./playbill { Playbill }
 import ./program { Program }
 import ./rehearsal
 import ./rehearsal_card { RehearsalCard }
+import ./show
 import ./stage { Stage }
+import ./winnings
+
+// Roses are saved only by an award, and only sending Wilf on can make one.
+claim never uses Storage.set except [winnings.award]
+claim never uses Storage.set except [show.submit]
 
 view Page() {
   <main class="light">

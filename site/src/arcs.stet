@@ -69,3 +69,9 @@ fn fraction(numerator: Int, denominator: Int) -> Text {
 
 expect average([5, 3, 1]) == "3" and average([4, 3, 3]) == "3⅓" and average([0, 0]) == "0"
 expect average([4, 4, 3, 3]) == "3½" and average([3, 0, 0, 0, 0]) == "⅗"
+
+expect average([4, 4, 3]) == "3⅔"
+  and average([4, 3, 3, 3]) == "3¼"
+  and average([4, 4, 4, 3]) == "3¾"
+
+expect [1, 2, 4].map(height => average([height, 0, 0, 0, 0])) == ["⅕", "⅖", "⅘"]

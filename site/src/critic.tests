@@ -24,3 +24,12 @@ test "only a perfect evening gets the best review" {
   expect review_evening(24).headline == "Not One Turnip Harmed"
   expect review_evening(each(0..24)) != review_evening(24)
 }
+
+test "the review gets better at a third of the roses, and again at two thirds" {
+  expect [7, 8, 15, 16].map(roses => review_evening(roses).headline) == [
+    "Much Still Up in the Air",
+    "Promise, and Some Breakage",
+    "Promise, and Some Breakage",
+    "Understudy a Sensation",
+  ]
+}

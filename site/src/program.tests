@@ -44,3 +44,14 @@ test "two windows that play at once both keep their roses" {
   player.answer(right, waltz)
   expect [1, 2, 3].map(place => roses_on_ticket(left, place)) == [3, 3, 0]
 }
+
+test "each visit is dealt afresh" {
+  tab = player.take_a_seat()
+  var offers = Set<Text>()
+  for _ in 0..5 {
+    offers.add(tab.texts(css(".offerings figcaption"))[0])
+    tab.reload()
+  }
+
+  expect offers.size > 1
+}

@@ -13,6 +13,17 @@ pub var round = deal(winnings.bouquet.first_unwon(), none)
 pub var madame = warming_up(@round.act)
 pub var wilf: Performer? = none
 
+// From the start of the act, she juggles the pattern that the answer is judged against.
+tested claim @round.phase == :ready or @madame.performance.throws == @round.pattern.throws
+tested claim @madame.trouble is none and @madame.performance.objects.size == @round.act.objects
+
+// At a verdict, Wilf juggles the answer as it was given, with as many objects as she has.
+tested claim if @round.phase is :missed | :solved | :revealed {
+  @wilf is some(wilf)
+    and wilf.performance.throws == @round.answer
+    and wilf.performance.objects.size == @round.act.objects
+}
+
 // How much of her time on stage has gone, from 0 to 1.
 pub live time_used = max(@madame.time, 0.0) / F64(@round.act.beats_on_stage())
 

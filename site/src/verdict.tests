@@ -63,3 +63,30 @@ test "giving up tells the answer, and the encore is a different loop" {
   expect tab.count(css(".juggler")) == 1
   expect player.study(tab, 2).sorted() != throws.sorted()
 }
+
+test "with five objects, the arcs, the verdict and the chart all count five" {
+  tab = player.take_a_seat()
+  player.choose_ticket(tab, 8)
+  for button in ["Start the act", "I’ve got it"] { tab.click(button) }
+  expect tab.texts(css(".knob")) == ["5", "5", "5", "5"]
+  expect tab.texts(css(".average")) == ["Your throws average 5, just right for 5 objects."]
+  tab.click("Send Wilf on")
+  expect tab.texts(css(".headline")) == ["A fine trick, but not hers"]
+  expect tab.count(css(".juggler-wilf .object")) == 5
+  expect tab.count(css(".flight.height-5")) == 12
+}
+
+test "the first act has two loops, so its encores take them in turn" {
+  tab = player.take_a_seat()
+  var was_shower: Bool? = none
+  for _ in 0..8 {
+    for button in ["Start the act", "I’ve got it", "Send Wilf on", "Tell me the answer"] {
+      tab.click(button)
+    }
+
+    is_shower = tab.texts(css(".placard-madame .throw")).has("5")
+    expect was_shower != is_shower
+    was_shower = is_shower
+    tab.click("Encore")
+  }
+}
