@@ -98,4 +98,7 @@ pub fn Pattern.trade_landings(edit self, beat: Size, gap: Size, lowest: Height, 
 }
 
 // Landing apart within one turn of the loop is enough to land apart forever.
-pub proof fn patterns_never_collide(pattern: Pattern) { claim never_collides(pattern.throws) }
+pub proof fn patterns_never_collide(pattern: Pattern) {
+  claim never_collides(pattern.throws)
+  claim is_pattern_for(pattern.throws, pattern.objects)
+}

@@ -217,6 +217,21 @@ pub fn Performance.step(edit self) -> Outcome {
     (result is :rested | :threw(_)) == goes_well_before(@throws, @objects.size, @next_beat)
   }
 
+  // No mishap is made up: it befalls the objects that reach a hand on this beat, and no others.
+  claim every place, object in old @objects {
+    object.arrival() == old @next_beat or @objects[place] == object
+  }
+
+  claim match result {
+    :collided(first, second) => first != second
+      and @objects.get(first) == :fallen(old @next_beat)
+      and @objects.get(second) == :fallen(old @next_beat)
+    :dropped(object) =>
+      height_on(@throws, old @next_beat) == 0 and @objects.get(object) == :fallen(old @next_beat)
+    :empty_handed | :rested => @objects == old @objects
+    :threw(height) => @objects.has(:thrown(old @next_beat, height))
+  }
+
   beat = @next_beat
   outcome = outcome_of(@objects, beat, height_on(@throws, beat))
   fate: Whereabouts = if outcome is :threw(height) { :thrown(beat, height) } else { :fallen(beat) }
