@@ -18,8 +18,6 @@ pub fn height_on(row: Row, beat: Size) -> Height { row[beat % row.size] }
 pub proof fn rows_loop(row: Row, beat: Size) {
   claim height_on(row, beat)
     == if beat < row.size { row[beat] } else { height_on(row, beat - row.size) }
-
-  if beat >= row.size { one_turn_later(beat - row.size, row.size) }
 }
 
 // However long the row is repeated, no two throws land on the same beat. A rest counts as landing

@@ -43,9 +43,7 @@ pub type Performance {
   }
   claim if never_collides(@throws) { arrive_apart(@objects) }
   // No two objects are on the same throw, or are offered for the same beat.
-  claim every i, first in @objects {
-    every j, second in @objects { i == j or first.arrival() is none or first != second }
-  }
+  claim have_their_own_throws(@objects)
   // The audience fills the first gaps, one for each object, and no others.
   claim every object in @objects {
     if object is :offered(due) { offerings_before(@throws, due) < @objects.size }
@@ -69,6 +67,12 @@ spec fn arrive_apart(objects: [Whereabouts]) -> Bool {
     every j, second in objects {
       i == j or first.arrival() is none or first.arrival() != second.arrival()
     }
+  }
+}
+
+spec fn have_their_own_throws(objects: [Whereabouts]) -> Bool {
+  every i, first in objects {
+    every j, second in objects { i == j or first.arrival() is none or first != second }
   }
 }
 
@@ -169,12 +173,6 @@ pub fn Performance.new(throws: Row, object_count: Height) -> Performance {
   var objects = List<Whereabouts>()
   for beat in 0..last_chance {
     invariant objects.size == min(offerings_before(throws, beat), object_count)
-    invariant every place, object in objects {
-      object is :offered(due)
-        and due < beat
-        and needs_offering(throws, due)
-        and offerings_before(throws, due) == place
-    }
 
     if objects.size < object_count and needs_offering(throws, beat) { objects.push(:offered(beat)) }
   }
@@ -182,7 +180,6 @@ pub fn Performance.new(throws: Row, object_count: Height) -> Performance {
   proof no_gap_is_missed(objects, throws, object_count, last_chance)
   spec offered = objects
   while objects.size < object_count {
-    invariant offered.size <= objects.size <= object_count
     invariant every place, object in objects {
       if place < offered.size { object == offered[place] } else { object is :spare(_) }
     }
@@ -238,6 +235,7 @@ pub fn Performance.step(edit self) -> Outcome {
   spec before = self
   @objects = @objects.map(object => if object.arrival() == beat { fate } else { object })
   @next_beat += 1
+  proof own_throws_arrive_apart(@objects, @throws, @next_beat)
   proof outcome_follows_row(before, @next_beat)
   proof patterns_go_well(@throws, @objects.size, beat)
   proof patterns_go_well(@throws, @objects.size, @next_beat)

@@ -29,8 +29,6 @@ pub fn find(throws: Row, object_count: Height) -> Trouble? {
   beats = max_height + throws.size * (object_count + max_height)
   var first_gap: Trouble? = none
   for beat in 0..beats + 1 {
-    invariant performance.throws == throws and performance.objects.size == object_count
-    invariant performance.next_beat == beat
     invariant if first_gap is none {
       goes_well_before(throws, object_count, beat)
     } else {

@@ -37,8 +37,6 @@ proof fn one_beat_on(throws: Row, beat: Size, next: Size, span: Height) {
     == flight_left(throws, beat, span) + height_on(throws, beat) - aloft(throws, next, span + 1)
   decreases span
 
-  prove height_ago(throws, next, span + 1) == height_ago(throws, beat, span)
-
   if span > 0 { one_beat_on(throws, beat, next, span - 1) }
 }
 
@@ -48,11 +46,7 @@ proof fn same_a_turn_later(throws: Row, beat: Size, span: Height) {
   claim flight_left(throws, beat + throws.size, span) == flight_left(throws, beat, span)
   decreases span
 
-  if span > 0 {
-    same_a_turn_later(throws, beat, span - 1)
-    pattern.one_turn_later(beat - span, throws.size)
-    prove height_ago(throws, beat + throws.size, span) == height_ago(throws, beat, span)
-  }
+  if span > 0 { same_a_turn_later(throws, beat, span - 1) }
 }
 
 proof fn one_comes_down_at_most(throws: Row, beat: Size, next: Size, span: Height) {
@@ -76,9 +70,6 @@ proof fn offerings_stay_aloft(throws: Row, beat: Size) {
     offerings_stay_aloft(throws, beat - 1)
     one_beat_on(throws, beat - 1, beat, max_height)
     one_comes_down_at_most(throws, beat - 1, beat, max_height)
-    prove aloft(throws, beat, max_height + 1) == aloft(throws, beat, max_height)
-    prove Int(needs_offering(throws, beat - 1))
-      == Int(height_on(throws, beat - 1) > 0) - coming_down(throws, beat - 1, max_height)
   }
 }
 
@@ -100,6 +91,8 @@ proof fn offerings_stop(throws: Row, beat: Size) {
   offerings_stay_aloft(throws, from)
   offerings_stay_aloft(throws, from + throws.size)
   same_a_turn_later(throws, from, max_height)
+
+  // The beat lies between two that have the same count.
   offerings_only_grow(throws, from, beat)
   offerings_only_grow(throws, beat, from + throws.size)
   if from < beat { offerings_stop(throws, from) }
@@ -125,19 +118,6 @@ proof fn flight_adds_up(throws: Row, beats: Size) {
     one_beat_on(throws, beat - 1, beat, max_height)
     offerings_stay_aloft(throws, beat)
     offerings_stop(throws, beat)
-    prove aloft(throws, beat, max_height + 1) == aloft(throws, beat, max_height)
-    prove flight_left(throws, beat, max_height + 1) == flight_left(throws, beat, max_height)
-  }
-}
-
-proof fn first_turn_adds_up(throws: Row, beat: Size) {
-  require beat <= throws.size
-  claim heights_before(throws, beat) == throws[..beat].sum()
-  decreases beat
-
-  if beat > 0 {
-    first_turn_adds_up(throws, beat - 1)
-    prove height_on(throws, beat - 1) == throws[beat - 1]
   }
 }
 
@@ -145,10 +125,5 @@ proof fn any_turn_has_the_same_sum(throws: Row, from: Height) {
   claim heights_before(throws, from + throws.size) - heights_before(throws, from) == throws.sum()
   decreases from
 
-  if from == 0 {
-    first_turn_adds_up(throws, throws.size)
-  } else {
-    any_turn_has_the_same_sum(throws, from - 1)
-    pattern.one_turn_later(from - 1, throws.size)
-  }
+  if from > 0 { any_turn_has_the_same_sum(throws, from - 1) }
 }

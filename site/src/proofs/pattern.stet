@@ -22,7 +22,7 @@ proof fn raising_telescopes(low: Int, high: Int, beats: Int, count: Int) {
   if count > 0 { raising_telescopes(low, high, beats, count - 1) }
 }
 
-pub proof fn one_turn_later(beat: Int, beats: Int) {
+proof fn one_turn_later(beat: Int, beats: Int) {
   require beat >= 0 and beats >= 1
   claim (beat + beats) / beats == beat / beats + 1
   claim (beat + beats) % beats == beat % beats

@@ -3,10 +3,7 @@ part of performance
 proof fn patterns_go_well(throws: Row, object_count: Size, beat: Size) {
   claim if is_pattern_for(throws, object_count) { goes_well_before(throws, object_count, beat) }
 
-  if is_pattern_for(throws, object_count) {
-    offerings_only_grow(throws, beat, max(beat, max_height))
-    offerings_match_average(throws, max(beat, max_height))
-  }
+  if is_pattern_for(throws, object_count) { offerings_match_average(throws, max(beat, max_height)) }
 }
 
 // A gap is a beat that needs an offering. Once the highest throw is down, gaps repeat with the
@@ -18,13 +15,13 @@ proof fn gap_repeats(throws: Row, beat: Size, later: Size) {
   prove every earlier in beat - max_height..=beat {
     height_on(throws, earlier) == height_on(throws, earlier + throws.size)
   } by {
-    pattern.one_turn_later(earlier, throws.size)
+    pattern.rows_loop(throws, earlier + throws.size)
   }
 
   prove every earlier in later - max_height..=later {
     height_on(throws, earlier) == height_on(throws, earlier - throws.size)
   } by {
-    pattern.one_turn_later(earlier - throws.size, throws.size)
+    pattern.rows_loop(throws, earlier)
   }
 }
 
@@ -60,21 +57,15 @@ proof fn gaps_end(throws: Row, beat: Size) {
     <= offerings_before(throws, max_height)
   decreases beat
 
-  if beat < max_height + throws.size {
-    offerings_only_grow(throws, beat + 1, max_height + throws.size)
-  } else {
+  if beat >= max_height + throws.size {
     gaps_end(throws, beat - throws.size)
     gap_repeats(throws, beat - throws.size, beat)
-    every_turn_has_the_same_gaps(throws, beat - throws.size, beat)
   }
 }
 
 proof fn gaps_are_numbered(throws: Row, first: Size, second: Size) {
   require needs_offering(throws, first) and needs_offering(throws, second)
   claim first == second or offerings_before(throws, first) != offerings_before(throws, second)
-
-  if first < second { offerings_only_grow(throws, first + 1, second) }
-  if second < first { offerings_only_grow(throws, second + 1, first) }
 }
 
 // If the audience has objects left at its last chance, the row has no later gap for them.
@@ -127,6 +118,13 @@ proof fn no_gap_is_missed(
   }
 }
 
+proof fn own_throws_arrive_apart(objects: [Whereabouts], throws: Row, next_beat: Size) {
+  require every object in objects { follows_row(object, throws, next_beat) }
+  require have_their_own_throws(objects)
+  claim if never_collides(throws) { arrive_apart(objects) }
+}
+
+// After a good start, a beat goes well for the juggler just when it goes well on paper.
 proof fn outcome_follows_row(performance: Performance, next: Size) {
   require next == performance.next_beat + 1
 
@@ -172,11 +170,8 @@ proof fn collisions_come_early(throws: Row, beat: Size, second: Size) {
 
   if second >= throws.size {
     collisions_come_early(throws, beat, second - throws.size)
-    pattern.rows_loop(throws, second)
     prove every first in throws.size..second {
       height_on(throws, first) == height_on(throws, first - throws.size)
-    } by {
-      pattern.rows_loop(throws, first)
     }
   }
 }
