@@ -74,6 +74,9 @@ pub fn Round.drop_curtain(edit self) {
 
 pub fn Round.set_throw(edit self, beat: Size, height: Height) {
   claim @phase == old @phase and @prize == old @prize
+  claim every place, was in old @answer {
+    @answer[place] == if place == beat and @phase == :recalling { height } else { was }
+  }
 
   if @phase == :recalling { @answer[beat] = height }
 }
