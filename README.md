@@ -23,6 +23,8 @@ throw peaks on the line that has its number. A 0 is an empty hand.
 - A right answer wins three roses. Each peek or miss costs one, though never the last, and being
   told the answer wins none. The browser keeps each act's best. A round in progress is lost on a
   reload, or when you choose another act.
+- If any of the saved roses are damaged or out of range, every act starts again with none. The next
+  win sets the old text aside, under "roses.unread".
 - The eight acts can be played in any order, and an **Encore** makes up another pattern. She calls
   out her throws at first, then only leaves trails, and in two acts gives no help at all.
 - In **Rehearsal**, Wilf tries any row of up to five throws.
@@ -38,19 +40,42 @@ These are proved, for every input:
   and the number in the air as the loop comes round (pattern.stet, acts.stet, round.stet).
 - **An answer is accepted if it's the same loop from any starting point, and otherwise it isn't**
   (loops.stet, round.stet).
-- When such a pattern is played out beat by beat, nothing collides or falls. No performance gains
-  or loses an object, and each throw that's made has the height that its row gives
-  (performance.stet).
-- Adding an act's roses keeps the better score, and lowers no other act's (bouquet.stet).
+- **Played out with its objects, a pattern takes them all in and makes every throw,** so nothing
+  collides or falls, and no hand is left wanting (performance.stet).
+- **Any other row gets Wilf into trouble,** whatever its length, with none to seven objects
+  (trouble.stet). The verdict is "Bravo!" just for her loop, and "A fine trick" just for another
+  that he can keep up (critic.stet).
+- No performance gains or loses an object, even when it starts over. Each throw has the height that
+  its row gives, and a beat changes only the objects that reach a hand on it (performance.stet,
+  performer.stet).
+- A pattern keeps to its act's length and heights. Each act is allowed seven beats to take in the
+  objects, and at least five loops after them. The program gives calls to the first two acts alone,
+  and no help to just VI and VIII (acts.stet).
+- Her warm-up keeps all of the act's objects going. In Rehearsal, Wilf gets as many objects as the
+  row averages, rounded up, and fails just when the row can't be juggled (performer.stet).
+- No move in a round changes its pattern or raises its prize. The prize starts at three, each peek
+  or miss costs one rose, though never the last, and nothing else costs any. A round that's over
+  never changes, so one whose answer was told can't be solved (round.stet).
+- Adding an act's roses keeps the better score, and changes no other act's (bouquet.stet).
+
+The proofs stop at the files that have vars or views. They don't say that the page passes these
+rules the right values, or draws what they return. They're about calls that return, so they don't
+rule out a panic: indexes, ranges and `require` lines are checked at run time wherever the compiler
+can't prove them. The compiler does check that only sending Wilf on can save roses (app.stet).
 
 These are only tested:
 
-- That a pattern takes in all of its objects and never leaves a hand wanting one, and that any other
-  row gets Wilf into trouble. The tests try every row of up to five throws, with three to five objects.
-- That a pattern keeps to its act's heights, isn't a shorter loop repeated, and isn't the one just seen.
+- That she juggles the round's pattern and Wilf juggles the answer, both with the act's objects.
+  That's checked after every event of the page tests (show.stet).
+- That a pattern is shuffled at all, isn't a shorter loop repeated, and isn't the last round's.
+- Which trouble a verdict names, with its beat and objects, and how near it says that a miss came.
 - All that's drawn and said. The page tests learn a pattern by following the objects on the screen,
   and play all eight acts that way. They read back the arcs, lines, trails, chart, verdicts and roses.
-- What peeks and misses cost, and saving the roses, also from two windows.
+- That the page gives each act its help and its time, and that her warm-up's throws are level.
+- That after a miss, her placard hides both her numbers and their colors, and she leaves trails only
+  if the act gives help.
+- That only a right answer is awarded its roses, and saving them, also from two windows, when the
+  browser has no room, and when what was saved is damaged or out of range.
 
 The band's notes and the words for a screen reader are tested as data, but nobody has listened to them.
 
@@ -62,6 +87,7 @@ It's all in site/src.
 |-|-|
 | The rules, with no vars or views | pattern, loops, acts, props, round, bouquet, performance, trouble, critic |
 | Movement, also with none | performer, motion, exclamations |
+| The lemmas behind the longer proofs | proofs/pattern, proofs/offerings, proofs/performance |
 | The state | show, rehearsal, tempo, winnings, band |
 | The stage | stage, scenery, juggler, figures, prop_art, roses |
 | The cards and controls | app, program, controls, playbill, recall, verdict, rehearsal_card, arcs, timeline, actions, gazette |
