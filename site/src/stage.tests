@@ -87,3 +87,13 @@ test "after a miss both play on until the player is ready, and a peek shows her 
   tab.click("Peek (costs a rose)")
   expect tab.count(css(".juggler")) == 1 and tab.is_visible(css(".juggler-madame"))
 }
+
+test "coming back from rehearsal to a lowered curtain gives no free peek" {
+  tab = player.take_a_seat()
+  _ = player.study(tab, 2)
+  tab.click("Rehearsal")
+  player.choose_ticket(tab, 1)
+
+  // A test's curtain falls at once, but a real one takes half a second, so she can't be behind it.
+  expect tab.count(css(".juggler-madame")) == 0 and tab.count(css(".call")) == 0
+}
