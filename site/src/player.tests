@@ -1,4 +1,5 @@
 // What a player does and sees, for the page tests.
+import random
 import test_tabs { BrowserTab, css, open_tab, wait }
 
 pub const beat = 600ms
@@ -61,6 +62,23 @@ pub fn written(throws: [Int]) -> List<Text> { throws.map(height => "{height}") }
 
 pub fn choose_ticket(tab: BrowserTab, place: Int) {
   tab.click(css("[role=tab]:nth-child({place})"))
+}
+
+pub const rehearsal_ticket = 9
+
+// Tickets that take in every act three times, in shuffled orders, and the last time by way of
+// Rehearsal.
+pub fn wandering() -> List<Int> {
+  var rng = random.new(1), acts = List.filled_by(8, place => place + 1), route = List<Int>()
+  for lap in 1..=3 {
+    rng.shuffle(edit acts)
+    for act in acts {
+      if lap == 3 { route.extend([act, rehearsal_ticket]) }
+      route.push(act)
+    }
+  }
+
+  route
 }
 
 pub fn roses_on_ticket(tab: BrowserTab, place: Int) -> Int {

@@ -97,3 +97,20 @@ test "coming back from rehearsal to a lowered curtain gives no free peek" {
   // A test's curtain falls at once, but a real one takes half a second, so she can't be behind it.
   expect tab.count(css(".juggler-madame")) == 0 and tab.count(css(".call")) == 0
 }
+
+test "no ticket shows anyone on a stage whose curtain is down" {
+  set_time_limit(120s)
+  tab = player.take_a_seat()
+  tab.set_frame_rate(4)
+  for place in player.wandering() {
+    player.choose_ticket(tab, place)
+    expect (tab.count(css(".cast *")) == 0) == tab.is_visible("Send Wilf on")
+    if tab.is_visible("Start the act") {
+      for button in ["Start the act", "I’ve got it"] { tab.click(button) }
+
+      // She doesn't vanish before the curtain has hidden her.
+      expect tab.count(css(".juggler-madame")) == 1
+      wait(1s)
+    }
+  }
+}
