@@ -5,6 +5,3 @@
   border-radius: 14px;
   box-shadow: 0 0 0 3px #8a6424, 0 20px 60px #000a;
 }
-
-/* The cast leaves only once the curtain has finished falling. */
-.cast.hidden { visibility: hidden; transition: visibility 0s 0.6s }

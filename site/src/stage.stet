@@ -14,10 +14,8 @@ pub view Stage() {
   <Theater is_curtain_down={@phase == :recalling} is_cheering={@phase == :solved}>
     if rehearsal.is_open {
       <Understudy performer={rehearsal.wilf} offerings={Prop.all}/>
-    } else if show.wilf is some(wilf) {
-      <Duet wilf={wilf}/>
     } else {
-      <Solo/>
+      <Cast key={show.round.act}/>
     }
     if @phase == :solved { <ThrownRoses count={show.round.prize}/> }
   </Theater>
@@ -33,10 +31,30 @@ view Theater(is_curtain_down: Bool, is_cheering: Bool, children: view()) {
     <Backdrop/>
     <HeightLines/>
     <Audience is_cheering={is_cheering}/>
-    <g class="cast" class.hidden={is_curtain_down}>children()</g>
+    <g class="cast">children()</g>
     <Curtain is_down={is_curtain_down}/>
     <Proscenium/>
   </svg>
+}
+
+// This is a little longer than the transition in scenery.css.
+const curtain_fall = 600ms
+
+// The act's cast leaves once the curtain has hidden it. Coming back to the act doesn't bring it on
+// again, or the player would get a free peek while the curtain fell.
+view Cast() {
+  live is_curtain_down = show.round.phase == :recalling
+  var has_left = @is_curtain_down
+
+  task leave {
+    restart on @is_curtain_down
+
+    if @is_curtain_down { await sleep(curtain_fall) }
+    @has_left = @is_curtain_down
+  }
+
+  if @has_left { return }
+  if show.wilf is some(wilf) { <Duet wilf={wilf}/> } else { <Solo/> }
 }
 
 view Solo() {
