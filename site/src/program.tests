@@ -55,3 +55,15 @@ test "each visit is dealt afresh" {
 
   expect offers.size > 1
 }
+
+test "a player with only a keyboard can go to rehearsal and come back to their arcs" {
+  tab = player.take_a_seat()
+  player.choose_ticket(tab, 2)
+  _ = player.study(tab, 3)
+  player.set_arcs(tab, [6, 1, 2])
+  tab.focus(css("[role=tab][aria-selected=true]"))
+  tab.press("end")
+  expect tab.texts(css("h2")) == ["Try It on Wilf"]
+  for _ in 0..2 { tab.press("right") }
+  expect tab.texts(css(".knob")) == ["6", "1", "2"]
+}
