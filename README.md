@@ -21,8 +21,8 @@ throw peaks on the line that has its number. A 0 is an empty hand.
 - Press **Start the act**, and watch until the curtain drops or you've got it.
 - Drag the arcs, or use the arrow keys, or type the digits. Then **Send Wilf on**.
 - A right answer wins three roses. Each peek or miss costs one, though never the last, and being
-  told the answer wins none. The browser keeps each act's best. A round in progress is lost on a
-  reload, or when you choose another act.
+  told the answer wins none. The browser keeps each act's best. A round in progress waits while you
+  visit another act or Rehearsal, but is lost on a reload.
 - If any of the saved roses are damaged or out of range, every act starts again with none. The next
   win sets the old text aside, under "roses.unread".
 - The eight acts can be played in any order, and an **Encore** makes up another pattern. She calls

@@ -16,7 +16,7 @@ fn admit(ticket: Ticket) {
     :rehearsal => rehearsal.open()
     :act(act) => {
       rehearsal.close()
-      if act != show.round.act { show.begin(act) }
+      show.go_to(act)
     }
   }
 }

@@ -53,6 +53,7 @@ pub fn Round.new(act: Act, just_seen: Row?, edit rng: Rng) -> Round {
 }
 
 pub fn Round.is_over(self) -> Bool { @phase is :solved | :revealed }
+pub fn Round.is_in_progress(self) -> Bool { @phase != :ready and not @is_over() }
 
 // Any look after the first costs a rose.
 pub fn Round.watch(edit self) {

@@ -13,6 +13,11 @@ pub var round = deal(winnings.bouquet.first_unwon(), none)
 pub var madame = warming_up(@round.act)
 pub var wilf: Performer? = none
 
+data Scene { round: Round, madame: Performer, wilf: Performer? }
+
+// The other acts that the player has left partway through.
+var waiting = Map<Act, Scene>()
+
 // From the start of the act, she juggles the pattern that the answer is judged against.
 tested claim @round.phase == :ready or @madame.performance.throws == @round.pattern.throws
 tested claim @madame.trouble is none and @madame.performance.objects.size == @round.act.objects
@@ -32,11 +37,30 @@ fn deal(act: Act, just_seen: Row?) -> Round {
   Round(act, just_seen, edit rng)
 }
 
-pub fn begin(act: Act) {
+fn begin(act: Act) {
   @round = deal(act, @round.pattern.throws)
   @madame = warming_up(act)
   @wilf = none
 }
+
+// A round in progress waits for the player to come back, since the arrow keys choose every act on
+// the way to another ticket.
+pub fn go_to(act: Act) {
+  if act == @round.act { return }
+  if @round.is_in_progress() {
+    @waiting[@round.act] = Scene { round: @round, madame: @madame, wilf: @wilf }
+  }
+
+  if @waiting.swap_remove(act) is some(scene) {
+    @round = scene.round
+    @madame = scene.madame
+    @wilf = scene.wilf
+  } else {
+    begin(act)
+  }
+}
+
+pub fn encore() { begin(@round.act) }
 
 fn cue_madame() {
   @madame = Performer(@round.pattern.throws, @round.pattern.objects)

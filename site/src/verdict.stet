@@ -53,9 +53,9 @@ view WaysOn() {
   var is_reading = false
 
   <Actions>
-    <button on.click={show.begin(show.round.act)}>"Encore"</button>
+    <button on.click={show.encore()}>"Encore"</button>
     if show.round.act.next() is some(next) {
-      <button class="primary" on.click={show.begin(next)}>"Next act"</button>
+      <button class="primary" on.click={show.go_to(next)}>"Next act"</button>
     } else {
       <button class="primary" on.click={@is_reading = true}>"Read the review"</button>
     }
