@@ -23,7 +23,7 @@ test "saved roses are shown, and those for an act that isn't on the program are 
 
 test "saved roses that are damaged or out of range count as none, and are set aside by the next win" {
   damaged = each(
-    `{"best":{"opener":4,"mime":1}}`,
+    `{"best":{"opener":4}}`,
     `{"best":{"opener":-1}}`,
     `{"best":{"opener":1.5}}`,
     `{"best":{"opener":99999999999999999999}}`,
@@ -39,6 +39,16 @@ test "saved roses that are damaged or out of range count as none, and are set as
   tab.reload()
   expect first_three(tab) == [3, 0, 0]
   expect tab.stored(:local, "roses.unread") == damaged
+}
+
+test "one act's damaged roses don't cost another act's" {
+  damaged = `{"best":{"opener":4,"mime":1}}`
+  tab = come_back_with(damaged)
+  expect first_three(tab) == [0, 0, 1] and tab.stored(:local, "roses") == damaged
+  player.answer(tab, player.study(tab, 2))
+  tab.reload()
+  expect first_three(tab) == [3, 0, 1]
+  expect tab.stored_keys(:local).any(key => tab.stored(:local, key) == damaged)
 }
 
 test "a win keeps the roses that another window saved a moment before" {
