@@ -1,4 +1,5 @@
 import test_tabs { BrowserTab, css, open_blank_tab }
+import ./acts { Act }
 import ./player
 
 with test_tabs
@@ -49,6 +50,20 @@ test "one act's damaged roses don't cost another act's" {
   tab.reload()
   expect first_three(tab) == [3, 0, 1]
   expect tab.stored_keys(:local).any(key => tab.stored(:local, key) == damaged)
+}
+
+test "every sound entry is read, whichever other is damaged and however" {
+  spoiled = Act.all[each(0..8)]
+  tab = open_blank_tab()
+  for damage in ["4", "-1", "1.5", "99999999999999999999", `"3"`, "null", "true", "[2]", `{}`] {
+    won = Act.all.map(act => if act == spoiled { 0 } else { 1 + Int(act) % 3 })
+    entries = Act.all.map(
+      act => "\"{act.name}\":" + if act == spoiled { Text(damage) } else { "{won[Int(act)]}" }
+    )
+    tab.store(:local, "roses", `{"best":{` + entries.join(",") + `}}`)
+    tab.visit("/")
+    expect Act.all.map(act => player.roses_on_ticket(tab, Int(act) + 1)) == won
+  }
 }
 
 test "a win keeps the roses that another window saved a moment before" {
