@@ -23,8 +23,9 @@ throw peaks on the line that has its number. A 0 is an empty hand.
 - A right answer wins three roses. Each peek or miss costs one, though never the last, and being
   told the answer wins none. The browser keeps each act's best. A round in progress waits while you
   visit another act or Rehearsal, but is lost on a reload.
-- If any of the saved roses are damaged or out of range, every act starts again with none. The next
-  win sets the old text aside, under "roses.unread".
+- An act whose saved roses are damaged or out of range starts again with none, and the others keep
+  theirs, as long as the text is still JSON. The next win sets the old text aside, under
+  "roses.replaced", or under "roses.unread" if none of it could be read.
 - The eight acts can be played in any order, and an **Encore** makes up another pattern. She calls
   out her throws at first, then only leaves trails, and in two acts gives no help at all.
 - In **Rehearsal**, Wilf tries any row of up to five throws.

@@ -8,6 +8,22 @@ pub const all_roses = most_roses * Act.all.size
 pub data Bouquet { best: Map<Text, Roses> = Map() }
 pub Bouquet is Json
 
+pub fn Bouquet.from_saved(saved: Str) -> Bouquet? {
+  json.try_decode<Bouquet>(saved) else salvage(saved)
+}
+
+// The entries that are sound, if there are any, so that a damaged one doesn't cost the others.
+fn salvage(saved: Str) -> Bouquet? {
+  document = try json.parse_object(saved)
+  var best = Map<Text, Roses>()
+  for entry in try document.at("best").as_object() {
+    count = entry.value.as_int() else continue
+    if Roses.of(count) is some(roses) { best[entry.name] = roses }
+  }
+
+  if best.is_empty() { none } else { Bouquet { best } }
+}
+
 pub fn Bouquet.roses_for(self, act: Act) -> Roses { @best.get(act.name) else 0 }
 
 pub fn Bouquet.total(self) -> Int { Act.all.sum(act => Int(@roses_for(act))) }

@@ -4,7 +4,7 @@ import ./acts { Act }
 import ./bouquet { Bouquet }
 import ./round { Roses }
 
-live saved = storage.slot("roses", Bouquet {})
+live saved = storage.slot("roses", Bouquet {}, from_text: Bouquet.from_saved)
 pub live bouquet = @saved.value
 
 pub fn award(act: Act, roses: Roses) { @saved.change(it => it.award(act, roses)) }

@@ -1,5 +1,4 @@
 import test_tabs { BrowserTab, css, open_blank_tab }
-import ./acts { Act }
 import ./player
 
 with test_tabs
@@ -49,20 +48,18 @@ test "one act's damaged roses don't cost another act's" {
   player.answer(tab, player.study(tab, 2))
   tab.reload()
   expect first_three(tab) == [3, 0, 1]
-  expect tab.stored_keys(:local).any(key => tab.stored(:local, key) == damaged)
+  expect tab.stored(:local, "roses.replaced") == damaged
 }
 
 test "every sound entry is read, whichever other is damaged and however" {
   spoiled = Act.all[each(0..8)]
-  tab = open_blank_tab()
   for damage in ["4", "-1", "1.5", "99999999999999999999", `"3"`, "null", "true", "[2]", `{}`] {
     won = Act.all.map(act => if act == spoiled { 0 } else { 1 + Int(act) % 3 })
     entries = Act.all.map(
       act => "\"{act.name}\":" + if act == spoiled { Text(damage) } else { "{won[Int(act)]}" }
     )
-    tab.store(:local, "roses", `{"best":{` + entries.join(",") + `}}`)
-    tab.visit("/")
-    expect Act.all.map(act => player.roses_on_ticket(tab, Int(act) + 1)) == won
+    kept = Bouquet.from_saved(`{"best":{` + entries.join(",") + `}}`) else panic("nothing was read")
+    expect Act.all.map(act => Int(kept.roses_for(act))) == won
   }
 }
 
