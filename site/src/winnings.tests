@@ -88,3 +88,15 @@ test "the show goes on when the roses can't be saved, and the player is told" {
   expect tab.is_visible("Bravo!") and first_three(tab) == [3, 0, 0]
   expect tab.has_text(css("[role=alert]"), "couldn't be saved")
 }
+
+test "after a failed save and another window's win, the next win is saved" {
+  tab = player.take_a_seat()
+  tab.set_storage_full(true)
+  player.answer(tab, player.study(tab, 2))
+  tab.set_storage_full(false)
+  tab.store(:local, "roses", `{"best":{"mime":2}}`)
+  tab.click("Next act")
+  player.answer(tab, player.study(tab, 3))
+  tab.reload()
+  expect first_three(tab) == [3, 3, 2]
+}
