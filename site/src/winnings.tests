@@ -100,3 +100,17 @@ test "after a failed save and another window's win, the next win is saved" {
   tab.reload()
   expect first_three(tab) == [3, 3, 2]
 }
+
+test "a win that has room saves each act's best from any window, whatever came before" {
+  (was_full, is_heard, is_damaged) = (each(true, false), each(true, false), each(false, true))
+  tab = come_back_with(`{"best":{"waltz":1}}`)
+  tab.set_storage_full(was_full)
+  player.answer(tab, player.study(tab, 2))
+  tab.set_storage_full(false)
+  theirs = `{"best":{"opener":1,"waltz":2` + if is_damaged { `,"finale":9}}` } else { `}}` }
+  tab.store(:local, "roses", theirs, is_heard: is_heard)
+  player.choose_ticket(tab, 3)
+  player.answer(tab, player.study(tab, 3))
+  tab.reload()
+  expect first_three(tab) == [3, 2, 3]
+}
