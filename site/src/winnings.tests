@@ -107,7 +107,10 @@ test "a win that has room saves each act's best from any window, whatever came b
   tab.set_storage_full(was_full)
   player.answer(tab, player.study(tab, 2))
   tab.set_storage_full(false)
-  theirs = `{"best":{"opener":1,"waltz":2` + if is_damaged { `,"finale":9}}` } else { `}}` }
+
+  // Another window wins one rose in act I, which counts only if ours weren't saved, and two in II.
+  opener = if was_full { `"opener":1` } else { `"opener":3` }
+  theirs = `{"best":{"waltz":2,` + opener + if is_damaged { `,"finale":9}}` } else { `}}` }
   tab.store(:local, "roses", theirs, is_heard: is_heard)
   player.choose_ticket(tab, 3)
   player.answer(tab, player.study(tab, 3))
