@@ -89,3 +89,21 @@ test "a peek is free once there's only one rose left" {
   player.answer(tab, throws)
   expect tab.texts(css(".prize")) == ["You win 1 rose."]
 }
+
+test "on a phone, a double tap that ends a peek leaves the arcs as they were" {
+  tab = player.take_a_seat()
+  tab.resize(390, 844)
+  player.choose_ticket(tab, 2)
+  for button in ["Start the act", "I’ve got it"] { tab.click(button) }
+  player.set_arcs(tab, [1, 0, 1])
+  tab.click("Peek (costs a rose)")
+  wait(1s)
+  tab.hover("I’ve got it")
+  for _ in 0..2 {
+    tab.pointer_down()
+    tab.pointer_up()
+    wait(200ms)
+  }
+
+  expect tab.texts(css(".knob")) == ["1", "0", "1"]
+}
