@@ -107,3 +107,20 @@ test "on a phone, a double tap that ends a peek leaves the arcs as they were" {
 
   expect tab.texts(css(".knob")) == ["1", "0", "1"]
 }
+
+test "no control on a card that has just appeared takes a stray press" {
+  set_time_limit(120s)
+  tab = player.take_a_seat()
+  tab.resize(390, 1200)
+  card = css(".playbill")
+  for button in ["Start the act", "I’ve got it", "Send Wilf on", "Tell me the answer", "Encore"] {
+    tab.click(button)
+    (before, box) = (tab.texts(card), tab.bounding_box(card))
+    for control in tab.bounding_boxes(css(".playbill button, .playbill input")) {
+      tab.point_at(card, control.x - box.x + 20.0, control.y - box.y + 20.0)
+      tab.pointer_down()
+      tab.pointer_up()
+      expect tab.texts(card) == before
+    }
+  }
+}
