@@ -1,13 +1,14 @@
 // The card on which the player rebuilds the pattern.
-import ./actions { Actions }
+import ./actions { Actions, settling }
 import ./arcs { Arcs }
 import ./show
 
 pub view Recall() {
   live answer = show.round.answer
   live objects = show.round.pattern.objects
+  live card = settling()
 
-  <form on.submit={show.submit()}>
+  <form class.settling={not @card.is_settled} on.submit={show.submit()}>
     <p class="aside">
       "Drag each arc to its height, or type the numbers. Start anywhere in the loop."
     </p>

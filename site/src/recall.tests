@@ -25,6 +25,7 @@ test "an arc follows the pointer, and stops at the top" {
   tab = player.take_a_seat()
   tab.click("Start the act")
   tab.click("I’ve got it")
+  wait(500ms)
   box = tab.bounding_box("Throw 2")
   rung = box.height / 8.0
   tab.point_at("Throw 2", box.width / 2.0, rung * 4.5)
@@ -69,6 +70,7 @@ test "a finger that's interrupted leaves its arc where it had got to" {
   tab = player.take_a_seat()
   tab.click("Start the act")
   tab.click("I’ve got it")
+  wait(500ms)
   box = tab.bounding_box("Throw 1")
   rung = box.height / 8.0
   tab.finger_down("Throw 1", box.width / 2.0, rung * 4.5)
