@@ -47,6 +47,8 @@ pub fn Act.compose(self, just_seen: Row?, edit rng: Rng) -> Pattern {
   claim result.throws.sum() == @objects * result.throws.size
   claim result.objects == @objects and result.throws.size == @beats
   claim stays_within(result.throws, @lowest, @highest)
+  claim not loops.repeats_itself(result.throws)
+  claim if just_seen is some(seen) { not loops.is_same_loop(result.throws, seen) }
 
   var composed = Pattern.plain(@objects, @beats)
   for _ in 0..max_shuffles {
@@ -54,10 +56,10 @@ pub fn Act.compose(self, just_seen: Row?, edit rng: Rng) -> Pattern {
 
     @shuffle(edit composed, edit rng)
     is_stale = just_seen is some(seen) and loops.is_same_loop(composed.throws, seen)
-    if not is_stale and not loops.repeats_itself(composed.throws) { break }
+    if not is_stale and not loops.repeats_itself(composed.throws) { return composed }
   }
 
-  composed
+  panic("every act has at least two loops, and a shuffle soon finds a fresh one")
 }
 
 fn Act.shuffle(self, edit composed: Pattern, edit rng: Rng) {

@@ -24,7 +24,12 @@ fn salvage(saved: Str) -> Bouquet? {
   if best.is_empty() { none } else { Bouquet { best } }
 }
 
-pub fn Bouquet.roses_for(self, act: Act) -> Roses { @best.get(act.name) else 0 }
+pub fn Bouquet.roses_for(self, act: Act) -> Roses {
+  // An act that has never been won has no roses.
+  claim @best.has(act.name) or result == 0
+
+  @best.get(act.name) else 0
+}
 
 pub fn Bouquet.total(self) -> Int { Act.all.sum(act => Int(@roses_for(act))) }
 

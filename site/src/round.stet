@@ -2,7 +2,7 @@
 import random { Rng }
 import ./acts { Act }
 import ./loops { is_same_loop }
-import ./pattern { Height, Pattern, Row }
+import ./pattern { Height, Pattern, Row, stays_within }
 import ./props { Prop }
 
 pub const most_roses = 3
@@ -43,6 +43,12 @@ pub type Round {
 // The arcs start level, at the average height.
 pub fn Round.new(act: Act, just_seen: Row?, edit rng: Rng) -> Round {
   claim result.act == act and result.phase == :ready and result.prize == 3
+  claim stays_within(result.pattern.throws, act.lowest, act.highest)
+  claim if just_seen is some(seen) { not is_same_loop(result.pattern.throws, seen) }
+  claim every height in result.answer { height == act.objects }
+
+  // Nobody wins by sending Wilf on without touching the arcs.
+  claim not is_same_loop(result.answer, result.pattern.throws)
 
   Round {
     act,
