@@ -50,13 +50,16 @@ These are proved, for every input:
   its row gives, and a beat changes only the objects that reach a hand on it (performance.stet,
   performer.stet).
 - A pattern keeps to its act's length and heights. Each act is allowed seven beats to take in the
-  objects, and at least five loops after them. The program gives calls to the first two acts alone,
+  objects, and at least five loops after them. The table of acts gives calls to the first two alone,
   and no help to just VI and VIII (acts.stet).
+- The arcs start level, and that's never the answer. A pattern isn't a shorter loop repeated, or the
+  loop of the round that it follows. The shuffler checks both on every call, and would panic after
+  200 stale shuffles (acts.stet, round.stet).
 - Her warm-up keeps all of the act's objects going. In Rehearsal, Wilf gets as many objects as the
   row averages, rounded up, and fails just when the row can't be juggled (performer.stet).
 - No move in a round changes its pattern or raises its prize. The prize starts at three, each peek
-  or miss costs one rose, though never the last, and nothing else costs any. A round that's over
-  never changes, so one whose answer was told can't be solved (round.stet).
+  or miss costs one rose, though never the last, and nothing else costs any. A round that's solved,
+  or whose answer was told, never changes again (round.stet). A later round may have the same loop.
 - Adding an act's roses keeps the better score, and changes no other act's (bouquet.stet).
 
 The proofs stop at the files that have vars or views. They don't say that the page passes these
@@ -68,7 +71,10 @@ These are only tested:
 
 - That she juggles the round's pattern and Wilf juggles the answer, both with the act's objects.
   That's checked after every event of the page tests (show.stet).
-- That a pattern is shuffled at all, isn't a shorter loop repeated, and isn't the last round's.
+- That the shuffler finds a fresh pattern for every act.
+- That a round in progress waits as it was left, whether by mouse or keyboard, and that coming back
+  to a lowered curtain shows nothing of the act.
+- That a card's buttons and arcs ignore a stray press just as they appear.
 - Which trouble a verdict names, with its beat and objects, and how near it says that a miss came.
 - All that's drawn and said. The page tests learn a pattern by following the objects on the screen,
   and play all eight acts that way. They read back the arcs, lines, trails, chart, verdicts and roses.
