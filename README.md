@@ -13,6 +13,17 @@ been tried in Chromium.
     stet prove          # proves the claims
     stet release        # writes the site to site/dist
 
+## Open questions for the owner
+
+- **Should every wrong answer end in a collision or a drop?** Wilf keeps up a wrong row that can be
+  juggled, and only grabs at the air if it needs more objects than he has. Both count as misses.
+- **Should Pause hide the stage?** It's free, and freezes her trails for as long as the player likes.
+- **Should act I have more loops?** It has two, and an encore always deals the other. So a player who
+  is told one can win the next without watching.
+- **Should a round in progress outlast a reload?** Only roses are saved.
+- **Should moving an arc in Rehearsal end a pause?** It does, even for someone who has asked for less
+  motion.
+
 ## How to play
 
 A throw's number, from 1 to 7, is how many beats pass before that object is thrown again, and the
