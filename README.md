@@ -13,17 +13,6 @@ been tried in Chromium.
     stet prove          # proves the claims
     stet release        # writes the site to site/dist
 
-## Open questions for the owner
-
-- **Should every wrong answer end in a collision or a drop?** Wilf keeps up a wrong row that can be
-  juggled, and only grabs at the air if it needs more objects than he has. Both count as misses.
-- **Should Pause hide the stage?** It's free, and freezes her trails for as long as the player likes.
-- **Should act I have more loops?** It has two, and an encore always deals the other. So a player who
-  is told one can win the next without watching.
-- **Should a round in progress outlast a reload?** Only roses are saved.
-- **Should moving an arc in Rehearsal end a pause?** It does, even for someone who has asked for less
-  motion.
-
 ## How to play
 
 A throw's number, from 1 to 7, is how many beats pass before that object is thrown again, and the
@@ -31,16 +20,21 @@ throw peaks on the line that has its number. A 0 is an empty hand.
 
 - Press **Start the act**, and watch until the curtain drops or you've got it.
 - Drag the arcs, or use the arrow keys, or type the digits. Then **Send Wilf on**.
+- Wilf never fakes a drop. He keeps up a wrong row that can be juggled, and one that needs more
+  objects leaves him empty-handed. Both count as misses.
 - A right answer wins three roses. Each peek or miss costs one, though never the last, and being
-  told the answer wins none. The browser keeps each act's best. A round in progress waits while you
-  visit another act or Rehearsal, but is lost on a reload.
+  told the answer wins none. The browser keeps each act's best.
+- An act's round in progress waits while you visit another act or Rehearsal, but is lost on a reload.
 - An act whose saved roses are damaged or out of range starts again with none, and the others keep
   theirs, as long as the text is still JSON. The next win sets the old text aside, under
   "roses.replaced", or under "roses.unread" if none of it could be read.
 - The eight acts can be played in any order, and an **Encore** makes up another pattern. She calls
   out her throws at first, then only leaves trails, and in two acts gives no help at all.
+- Act I has just two loops, so its encores take them in turn. It's the lesson, and she calls them out
+  anyway.
 - In **Rehearsal**, Wilf tries any row of up to five throws.
 - Pause, slow motion and the band, which plays a note for each height, cost nothing.
+- Pause leaves the stage in view. It's how a learner studies a throw.
 
 ## The rules, and how they're checked
 
