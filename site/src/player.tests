@@ -27,8 +27,9 @@ fn in_hand(tab: BrowserTab, artist: Str) -> Int? {
 }
 
 // Watches a juggler who has just come on, and counts the beats until each object is thrown again.
-pub fn count_throws(tab: BrowserTab, artist: Str, beats: Int) -> List<Int> {
-  wait(beat * 2 + 200ms)
+// The first throw comes after `lead_in` beats.
+pub fn count_throws(tab: BrowserTab, artist: Str, beats: Int, lead_in: Int = 3) -> List<Int> {
+  wait(beat * (lead_in - 1) + 200ms)
   var held = List<Int?>()
   for _ in 0..beats + 7 {
     wait(beat)
