@@ -7,11 +7,16 @@ import ./rehearsal
 import ./rehearsal_card { RehearsalCard }
 import ./show
 import ./stage { Stage }
+import ./tempo
 import ./winnings
 
 // Roses are saved only by an award, and only sending Wilf on can make one.
 claim never uses Storage.set except [winnings.award]
 claim never uses Storage.set except [show.submit]
+
+// Apart from the switch, only a press that asks to see some juggling can end a pause.
+claim never uses tempo.resume except [show.watch, show.submit]
+claim never uses tempo.toggle_pause except [Controls]
 
 view Page() {
   <main class="light">

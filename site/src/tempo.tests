@@ -55,3 +55,97 @@ test "a trick, a throw more or fewer and a dragged arc all leave Rehearsal pause
   expect tab.texts(css(".story"))
     == ["Collision! On beat 7, the shoe and the turnip come down in the same hand."]
 }
+
+const ends_a_pause: List<Text> = [
+  "Pause",
+  "Start the act",
+  "Peek (costs a rose)",
+  "Peek",
+  "Send Wilf on",
+]
+
+type Card = introduction | watching | recall | last_rose | missed | told | won | review | rehearsal
+
+// Opens the page afresh, plays as far as the card, and pauses there.
+fn pause_at(tab: BrowserTab, card: Card) {
+  tab.store(:local, "roses", none)
+  tab.reload()
+  if card == :review { player.choose_ticket(tab, 8) }
+  to_a_miss: List<Text> = ["Start the act", "I’ve got it", "Send Wilf on"]
+  buttons: List<Text> = match card {
+    :introduction => []
+    :watching => to_a_miss[..1]
+    :recall | :won => to_a_miss[..2]
+    :missed => to_a_miss
+    :last_rose => to_a_miss + ["Try again", "Send Wilf on", "Try again"]
+    :told | :review => to_a_miss + ["Tell me the answer"]
+    :rehearsal => ["Rehearsal"]
+  }
+
+  for button in buttons { tab.click(button) }
+  if card == :won {
+    // The first act has just these two loops.
+    player.answer(tab, [4, 2])
+    if tab.is_visible("Try again") {
+      tab.click("Try again")
+      player.answer(tab, [5, 1])
+    }
+  }
+
+  tab.click("Pause")
+  if card == :review { tab.click("Read the review") }
+
+  // Let the card's buttons settle.
+  wait(1s)
+}
+
+// Whatever can be pressed. It's read off the screen, so as to take in a button that's added later.
+fn buttons_on(tab: BrowserTab) -> List<Text> {
+  labels: List<Text> = tab.screen().split('[').list()[1..].map(rest => rest.cut(']').0)
+  labels.filter(label => not label.ends_with(", disabled")).map(label => label.replace(", on", ""))
+}
+
+test "on every card, each button ends a pause just if it's one of those that should" {
+  set_time_limit(120s)
+  card = each(Card.all)
+  tab = player.take_a_seat()
+  tab.set_frame_rate(2)
+  pause_at(tab, card)
+
+  // The band needs Chromium, where this would take minutes, so it's left to the next test.
+  buttons = buttons_on(tab).filter(button => button != "Play a note for each throw")
+  expect not buttons.is_empty()
+  for button in buttons {
+    pause_at(tab, card)
+    tab.click(button)
+    wait(1s)
+    expect (button, is_pause_on(tab)) == (button, not ends_a_pause.has(button))
+  }
+}
+
+test "the other switches leave a pause on, whichever way they're thrown" {
+  switch = each("Slow motion", "Play a note for each throw")
+  tab = player.take_a_seat()
+  for button in ["Pause", switch, switch] {
+    tab.click(button)
+    expect is_pause_on(tab) and who_moves(tab) == []
+  }
+}
+
+test "on every card, a pause outlasts the arcs, other keys, time and a hidden tab" {
+  set_time_limit(120s)
+  tab = player.take_a_seat()
+  tab.set_frame_rate(2)
+  pause_at(tab, each(Card.all))
+  for arc in 1..=tab.count(css(".arc")) {
+    for key in ["up", "down", "6"] { tab.press_in("Throw {arc}", key) }
+    expect is_pause_on(tab)
+  }
+
+  for key in ["escape", "tab", "left", "right"] { tab.press(key) }
+  tab.hide()
+  wait(1m)
+  tab.show()
+  wait(1m)
+  expect is_pause_on(tab)
+}
