@@ -2,7 +2,6 @@
 import ./pattern { Height, Row }
 import ./performance { Outcome }
 import ./performer { Performer, attempting }
-import ./tempo
 
 pub const longest_row = 5
 
@@ -13,10 +12,7 @@ pub live row = @wilf.performance.throws
 pub fn open() { @is_open = true }
 pub fn close() { @is_open = false }
 
-pub fn try_out(throws: Row) {
-  @wilf = attempting(throws)
-  tempo.resume()
-}
+pub fn try_out(throws: Row) { @wilf = attempting(throws) }
 
 pub fn set_throw(beat: Size, height: Height) {
   var throws = @row
