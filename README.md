@@ -35,8 +35,9 @@ throw peaks on the line that has its number. A 0 is an empty hand.
 - In **Rehearsal**, Wilf tries any row of up to five throws.
 - Pause, slow motion and the band, which plays a note for each height, cost nothing.
 - Pause leaves the stage in view. It's how a learner studies a throw.
-- The page opens paused for someone who has asked for less motion. A pause ends on four presses, and
-  on nothing else: **Pause** itself, **Start the act**, a peek and **Send Wilf on**.
+- The page opens paused for someone who has asked for less motion. A pause ends on five presses, and
+  on nothing else: **Pause** itself, **Start the act**, a peek, **Send Wilf on**, and **Let him
+  juggle**, which Rehearsal has just while the page is paused.
 - If you change the row in Rehearsal while paused, the arcs, placard, chart and verdict show it at
   once, and Wilf starts it from its beginning when the pause ends.
 

@@ -15,7 +15,7 @@ claim never uses Storage.set except [winnings.award]
 claim never uses Storage.set except [show.submit]
 
 // Apart from the switch, only a press that asks to see some juggling can end a pause.
-claim never uses tempo.resume except [show.watch, show.submit]
+claim never uses tempo.resume except [show.watch, show.submit, rehearsal.let_him_juggle]
 claim never uses tempo.toggle_pause except [Controls]
 
 view Page() {

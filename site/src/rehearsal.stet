@@ -2,6 +2,7 @@
 import ./pattern { Height, Row }
 import ./performance { Outcome }
 import ./performer { Performer, attempting }
+import ./tempo
 
 pub const longest_row = 5
 
@@ -22,5 +23,7 @@ pub fn set_throw(beat: Size, height: Height) {
 
 pub fn add_throw() { try_out(@row + [3]) }
 pub fn remove_throw() { try_out(@row[..@row.size - 1]) }
+
+pub fn let_him_juggle() { tempo.resume() }
 
 pub fn advance(beats: F64) -> List<Outcome> { @wilf.advance(beats) }

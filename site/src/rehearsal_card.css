@@ -6,3 +6,8 @@ header ~ :global(.arcs) { --rung: 1.85rem }
 .tricks [aria-pressed="true"] { background: var(--velvet); color: #fff }
 
 .story { font-size: 0.95rem }
+
+footer { display: flex; flex: 1; flex-direction: column; gap: 0.5rem; outline: none }
+
+/* The button's room is kept for it. If the page's height changed, the arcs could scroll. */
+footer :global(.actions) { min-height: 2.9rem }

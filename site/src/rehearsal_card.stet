@@ -1,9 +1,11 @@
 // The card on which the player makes up patterns for Wilf.
 import icons { Icon }
+import ./actions { Actions }
 import ./arcs { Arcs }
 import ./pattern { Row }
 import ./props { Prop }
 import ./rehearsal
+import ./tempo
 import ./timeline { Timeline }
 
 data Trick { key name: Text, throws: Row }
@@ -52,14 +54,23 @@ pub view RehearsalCard() {
     }
   </div>
   <Timeline performer={rehearsal.wilf}/>
-  <p class="aside story" role="status">
-    if rehearsal.wilf.trouble is some(trouble) {
-      <b>{trouble.headline()}</b>
-      " {trouble.told(Prop.all)}"
-    } else {
-      objects = rehearsal.wilf.performance.objects.size
-      <b>"That works!"</b>
-      " The throws average {objects}, so it takes {objects.with_noun("object", "objects")}."
-    }
-  </p>
+
+  // The footer takes the focus when its button goes, so a keyboard player keeps their place.
+  <footer tabindex="-1">
+    <p class="aside story" role="status">
+      if rehearsal.wilf.trouble is some(trouble) {
+        <b>{trouble.headline()}</b>
+        " {trouble.told(Prop.all)}"
+      } else {
+        objects = rehearsal.wilf.performance.objects.size
+        <b>"That works!"</b>
+        " The throws average {objects}, so it takes {objects.with_noun("object", "objects")}."
+      }
+    </p>
+    <Actions>
+      if tempo.is_paused {
+        <button class="primary" on.click={rehearsal.let_him_juggle()}>"Let him juggle"</button>
+      }
+    </Actions>
+  </footer>
 }

@@ -21,7 +21,7 @@ fn who_moves(tab: BrowserTab) -> List<Text> {
   artists.filter(artist => before.get(artist) != poses(tab, artist))
 }
 
-test "with reduced motion, a row that's typed in Rehearsal is shown but not juggled" {
+test "with reduced motion, a row that's typed in Rehearsal waits for \"Let him juggle\"" {
   tab = open_blank_tab()
   tab.set_reduced_motion(true)
   tab.visit("/")
@@ -34,6 +34,9 @@ test "with reduced motion, a row that's typed in Rehearsal is shown but not jugg
   expect tab.texts(css(".placard .throw")) == ["5", "3", "1"]
   expect [5, 3, 1].all(height => tab.count(css(".flight.height-{height}")) == 4)
   expect tab.texts(css(".story")) == ["That works! The throws average 3, so it takes 3 objects."]
+  tab.click("Let him juggle")
+  expect not is_pause_on(tab) and not tab.is_visible("Let him juggle")
+  expect player.count_throws(tab, "wilf", 3, lead_in: 2) == [5, 3, 1]
 }
 
 test "a trick, a throw more or fewer and a dragged arc all leave Rehearsal paused" {
@@ -56,12 +59,23 @@ test "a trick, a throw more or fewer and a dragged arc all leave Rehearsal pause
     == ["Collision! On beat 7, the shoe and the turnip come down in the same hand."]
 }
 
+test "Wilf starts a row from its beginning, if it was set while he was paused in another" {
+  tab = player.take_a_seat()
+  tab.click("Rehearsal")
+  wait(player.beat * 7)
+  for button in ["Pause", "Tower"] { tab.click(button) }
+  expect who_moves(tab) == []
+  tab.click(each("Pause", "Let him juggle"))
+  expect player.count_throws(tab, "wilf", 4, lead_in: 2) == [7, 5, 3, 1]
+}
+
 const ends_a_pause: List<Text> = [
   "Pause",
   "Start the act",
   "Peek (costs a rose)",
   "Peek",
   "Send Wilf on",
+  "Let him juggle",
 ]
 
 type Card = introduction | watching | recall | last_rose | missed | told | won | review | rehearsal

@@ -1,0 +1,39 @@
+import test_tabs { css }
+import ./player
+
+with test_tabs
+
+test "\"Let him juggle\" is there just in Rehearsal, and just while the page is paused" {
+  tab = player.take_a_seat()
+  for (button, is_there) in [
+    ("Pause", false), ("Rehearsal", true), ("Pause", false), ("Tower", false), ("Pause", true),
+    ("Let him juggle", false),
+  ] {
+    tab.click(button)
+    expect tab.is_visible("Let him juggle") == is_there
+  }
+}
+
+test "a keyboard player who lets him juggle stays at the foot of the card" {
+  tab = player.take_a_seat()
+  for button in ["Pause", "Rehearsal"] { tab.click(button) }
+  tab.press_in("Let him juggle", each("enter", "space"))
+  expect not tab.is_visible("Let him juggle") and tab.is_focused(css(".playbill footer"))
+  tab.press("shift+tab")
+  expect tab.is_focused("Flash")
+}
+
+test "the arcs don't shift as the button comes and goes, even with the page scrolled to its end" {
+  (width, height) = each((1280, 800), (1280, 600), (390, 844), (340, 600))
+  tab = player.take_a_seat()
+  tab.resize(width, height)
+  tab.click("Rehearsal")
+  for button in ["Pause", "Let him juggle"] {
+    tab.focus(button)
+    tab.scroll_by(css(".playbill"), 0.0, 2000.0)
+    arcs = tab.bounding_box(css(".arcs"))
+    tab.press("enter")
+    expect tab.is_visible("Let him juggle") == (button == "Pause")
+    expect tab.bounding_box(css(".arcs")) == arcs
+  }
+}
