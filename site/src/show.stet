@@ -68,6 +68,8 @@ fn cue_madame() {
 }
 
 pub fn watch() {
+  claim tempo.resume called
+
   @round.watch()
   cue_madame()
   @wilf = none
@@ -78,6 +80,8 @@ pub fn drop_curtain() { @round.drop_curtain() }
 pub fn set_throw(beat: Size, height: Height) { @round.set_throw(beat, height) }
 
 pub fn submit() {
+  claim tempo.resume called
+
   @round.submit()
   if @round.phase == :solved {
     winnings.award(@round.act, @round.prize)

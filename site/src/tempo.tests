@@ -113,6 +113,51 @@ fn pause_at(tab: BrowserTab, card: Card) {
   wait(1s)
 }
 
+test "sending Wilf on or taking a peek ends a pause, and whoever is on stage moves" {
+  tab = player.take_a_seat()
+  pause_at(tab, :recall)
+  (button, moving) = each(("Send Wilf on", "madame wilf"), ("Peek (costs a rose)", "madame"))
+  tab.click(button)
+  expect not is_pause_on(tab) and who_moves(tab).join(" ") == moving
+}
+
+test "a right answer ends a pause too, even if it's sent with Enter" {
+  tab = player.take_a_seat()
+  player.set_arcs(tab, player.study(tab, 2))
+  tab.click("Pause")
+  wait(1s)
+  tab.press_in("Throw 1", "enter")
+  expect tab.is_visible("Bravo!")
+  expect not is_pause_on(tab) and who_moves(tab) == ["madame", "wilf"]
+}
+
+test "a pause outlasts each way on from a verdict, and the tickets after it" {
+  (card, button) = each(
+    (Card.won, "Encore"),
+    (Card.won, "Next act"),
+    (Card.missed, "Try again"),
+    (Card.missed, "Tell me the answer"),
+  )
+  tab = player.take_a_seat()
+  pause_at(tab, card)
+  tab.click(button)
+
+  // After "Try again", the cast is taken off behind the curtain.
+  if button == "Try again" { wait(1s) }
+  expect is_pause_on(tab) and who_moves(tab) == []
+  for ticket in [4, player.rehearsal_ticket, 1] {
+    player.choose_ticket(tab, ticket)
+    expect is_pause_on(tab) and who_moves(tab) == []
+  }
+}
+
+test "a pause outlasts coming back to a round in progress" {
+  tab = player.take_a_seat()
+  pause_at(tab, each(Card.watching, Card.recall, Card.missed))
+  for ticket in [2, 1] { player.choose_ticket(tab, ticket) }
+  expect is_pause_on(tab) and who_moves(tab) == []
+}
+
 // Whatever can be pressed. It's read off the screen, so as to take in a button that's added later.
 fn buttons_on(tab: BrowserTab) -> List<Text> {
   labels: List<Text> = tab.screen().split('[').list()[1..].map(rest => rest.cut(']').0)
