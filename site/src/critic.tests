@@ -18,6 +18,13 @@ test "a right answer is told where it started" {
     == "She threw 5 3 1. You started at her throw 3, and it’s the same loop."
 }
 
+test "a collision names its objects in the order in which they were offered" {
+  expect review([4, 3, 2], [4, 2, 3], [:turnip, :clock, :cactus]) == Notice {
+    headline: "Collision!",
+    story: "On beat 5, the turnip, the alarm clock and the cactus come down in the same hand.",
+  }
+}
+
 expect closeness([1, 5, 4], [5, 3, 1]) == "Throws that fit her loop: 2 of 3."
 
 test "only a perfect evening gets the best review" {

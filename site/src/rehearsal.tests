@@ -15,6 +15,19 @@ test "Wilf tries a trick, and then a row that can't be juggled" {
     == ["Collision! On beat 7, the shoe and the turnip come down in the same hand."]
 }
 
+test "a collision of three objects, or of five, names them all" {
+  tab = player.take_a_seat()
+  tab.click("Rehearsal")
+  player.set_arcs(tab, [4, 3, 2])
+  expect tab.texts(css(".story"))
+    == ["Collision! On beat 5, the shoe, the turnip and the teapot come down in the same hand."]
+  for _ in 0..2 { tab.click("Add a throw") }
+  player.set_arcs(tab, [7, 6, 5, 4, 3])
+  expect tab.texts(css(".story")) == [
+    "Collision! On beat 8, the shoe, the turnip, the teapot, the herring and the rubber duck come down in the same hand.",
+  ]
+}
+
 test "a row has from one to five throws, and from no objects to seven" {
   tab = player.take_a_seat()
   tab.click("Rehearsal")

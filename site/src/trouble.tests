@@ -6,7 +6,8 @@ fn story(throws: Row) -> Text? { find(throws, 3)?.told(offerings) }
 
 test "each kind of trouble is told with its beat and its objects" {
   expect story([5, 3, 1]) is none
-  expect story([4, 3, 2]) == "On beat 5, the shoe and the teapot come down in the same hand."
+  expect story([4, 3, 2])
+    == "On beat 5, the shoe, the turnip and the teapot come down in the same hand."
   expect story([5, 0]) == "On beat 6 his hand is resting, so he drops the shoe."
   expect story([4, 4]) == "On beat 4 he has a throw to make, and nothing to throw."
   expect story([3, 1]) == "Those throws leave him no hand free for the teapot."

@@ -40,6 +40,20 @@ test "the objects that the card names are the ones that collide" {
   expect [0, 1, 2].all(object => player.level_of(tab, "madame", object) <= 490.0)
 }
 
+test "when three objects collide, the card names all three" {
+  tab = player.take_a_seat()
+  player.choose_ticket(tab, 2)
+  billed = tab.texts(css(".offerings figcaption"))
+  for button in ["Start the act", "I’ve got it"] { tab.click(button) }
+  player.answer(tab, [4, 3, 2])
+  (first, second, third) = (drawn_as(tab, 0), drawn_as(tab, 1), drawn_as(tab, 2))
+  expect billed == ["The audience offers {props.listed([first, second, third])}."]
+  expect tab.texts(css(".headline")) == ["Collision!"]
+  expect tab.texts(css(".story")) == [
+    "On beat 5, the {first.noun}, the {second.noun} and the {third.noun} come down in the same hand.",
+  ]
+}
+
 test "a miss keeps her numbers secret, and can be mended" {
   tab = player.take_a_seat()
   throws = player.study(tab, 2)
