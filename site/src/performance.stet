@@ -219,6 +219,13 @@ pub fn Performance.step(edit self) -> Outcome {
     object.arrival() == old @next_beat or @objects[place] == object
   }
 
+  // A collision names every object that reaches the hand on this beat, and no others.
+  claim if result is :collided(first, second) {
+    every place, object in old @objects {
+      (place == first or place == second) == (object.arrival() == old @next_beat)
+    }
+  }
+
   claim match result {
     :collided(first, second) => first != second
       and @objects.get(first) == :fallen(old @next_beat)

@@ -40,3 +40,38 @@ test "the trouble that's named is what happens on that beat" (row: Row, object_c
     :spare(beat, object) => performance.objects[object] == :spare(beat)
   }
 }
+
+data Fall { beat: Int, objects: List<Int> }
+
+// A plain model of the first fall. It numbers the objects as the audience offers them.
+fn first_fall(row: Row, object_count: Int) -> Fall? {
+  var landings = Map<Int, List<Int>>(), aimed_at = Set<Int>(), offered = 0
+  for beat in 0..100 {
+    height = row[beat % row.size]
+    if height > 0 and not aimed_at.has(beat) and offered < object_count {
+      landings[beat] = [offered]
+      offered += 1
+    }
+
+    aimed_at.add(beat + height)
+    objects = landings.swap_remove(beat) else continue
+    if objects.size > 1 or height == 0 { return Fall { beat, objects: objects.sorted() } }
+    landings.get_or_insert(beat + height, []).push(objects[0])
+  }
+
+  none
+}
+
+test "a collision's story names all that collide and no others, once each, as they were offered" {
+  object_count = each(0..=7)
+  for row in rows.all_rows(each(1..=5)) {
+    grief = find(row, object_count)
+    if first_fall(row, object_count) is some(fall) and fall.objects.size > 1 {
+      names = fall.objects.map(object => "the {Prop.all[object].noun}").join(", ")
+      expect grief?.told(Prop.all).replace(" and ", ", ")
+        == "On beat {fall.beat + 1}, {names} come down in the same hand."
+    } else {
+      expect grief?.headline() != "Collision!"
+    }
+  }
+}
