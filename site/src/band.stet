@@ -19,7 +19,7 @@ fn notes_for(outcome: Outcome) -> List<Note> {
   match outcome {
     :rested => []
     :threw(height) => [Note { pitch: scale[height - 1] }]
-    :collided(_, _) => [Note { pitch: 233.0, bend: 0.3 }, Note { pitch: 330.0, bend: 0.3 }]
+    :collided(_) => [Note { pitch: 233.0, bend: 0.3 }, Note { pitch: 330.0, bend: 0.3 }]
     :dropped(_) => [Note { pitch: 700.0, bend: 0.15 }]
     :empty_handed => [Note { pitch: 140.0, bend: 1.6 }]
   }

@@ -18,7 +18,7 @@ pub type Whereabouts =
 pub type Outcome =
   | rested
   | threw(height: Height)
-  | collided(first: Size, second: Size)
+  | collided(objects: List<Size>)
   | dropped(object: Size)
   | empty_handed
 
@@ -196,7 +196,7 @@ pub fn Performance.new(throws: Row, object_count: Height) -> Performance {
 pub fn Performance.step(edit self) -> Outcome {
   claim @objects.size == old @objects.size and @throws == old @throws
   claim if result is :threw(height) { height == height_on(@throws, old @next_beat) }
-  claim if never_collides(@throws) { result is not (:collided(_, _) | :dropped(_)) }
+  claim if never_collides(@throws) { result is not (:collided(_) | :dropped(_)) }
   claim @next_beat == old @next_beat + 1
 
   // With the objects that a pattern is for, every throw is made and no hand is left wanting.
@@ -220,16 +220,18 @@ pub fn Performance.step(edit self) -> Outcome {
   }
 
   // A collision names every object that reaches the hand on this beat, and no others.
-  claim if result is :collided(first, second) {
-    every place, object in old @objects {
-      (place == first or place == second) == (object.arrival() == old @next_beat)
-    }
+  claim if result is :collided(named) {
+    every place, object in old @objects { named.has(place) == (object.arrival() == old @next_beat) }
+  }
+
+  // It names them once each, and in order.
+  claim if result is :collided(named) {
+    every i in 1..named.size { named[i - 1] < named[i] }
   }
 
   claim match result {
-    :collided(first, second) => first != second
-      and @objects.get(first) == :fallen(old @next_beat)
-      and @objects.get(second) == :fallen(old @next_beat)
+    :collided(named) => named.size >= 2
+      and every object in named { @objects.get(object) == :fallen(old @next_beat) }
     :dropped(object) =>
       height_on(@throws, old @next_beat) == 0 and @objects.get(object) == :fallen(old @next_beat)
     :empty_handed | :rested => @objects == old @objects
@@ -250,13 +252,24 @@ pub fn Performance.step(edit self) -> Outcome {
 }
 
 fn outcome_of(objects: [Whereabouts], beat: Size, height: Height) -> Outcome {
-  first = objects.find_where(object => object.arrival() == beat) else {
-    return if height == 0 { :rested } else { :empty_handed }
+  arriving = arriving_on(objects, beat)
+  match arriving {
+    [] => if height == 0 { :rested } else { :empty_handed }
+    [object] => if height == 0 { :dropped(object) } else { :threw(height) }
+    else => :collided(arriving)
+  }
+}
+
+// The places of the objects that reach a hand on this beat.
+fn arriving_on(objects: [Whereabouts], beat: Size) -> List<Size> {
+  claim every place in result { place < objects.size and objects[place].arrival() == beat }
+  claim every place, object in objects { if object.arrival() == beat { result.has(place) } }
+  claim every i in 1..result.size { result[i - 1] < result[i] }
+
+  var places = List<Size>()
+  for place, object in objects {
+    if object.arrival() == beat { places.push(place) }
   }
 
-  if objects.find_last_where(object => object.arrival() == beat) is some(last) and last != first {
-    return :collided(first, last)
-  }
-
-  if height == 0 { :dropped(first) } else { :threw(height) }
+  places
 }

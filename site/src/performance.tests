@@ -20,7 +20,7 @@ test "an object is thrown again after as many beats as its height" {
 test "two objects that land together both fall" {
   var performance = Performance([4, 3, 5], 4)
   for _ in 0..4 { expect performance.step() is :threw(_) }
-  expect performance.step() == :collided(0, 1)
+  expect performance.step() == :collided([0, 1])
   expect performance.objects == [:fallen(4), :fallen(4), :thrown(2, 5), :thrown(3, 4)]
 }
 

@@ -27,8 +27,10 @@ pub fn collect(count: Size, edit rng: Rng) -> List<Prop> {
 }
 
 // Such as "a shoe, a turnip and an umbrella".
-pub fn listed(props: [Prop]) -> Text {
-  var names = props.map(prop => "{prop.article} {prop.noun}")
+pub fn listed(props: [Prop]) -> Text { joined(props.map(prop => "{prop.article} {prop.noun}")) }
+
+// Puts commas between the names, and "and" before the last.
+pub fn joined(take names: List<Text>) -> Text {
   last = names.pop() else return "nothing"
   if names.is_empty() { last } else { "{names.join(", ")} and {last}" }
 }

@@ -5,9 +5,8 @@ header ~ :global(.arcs) { --rung: 1.85rem }
 .tricks button { flex: auto; padding-inline: 0.3rem; font-size: 0.85rem }
 .tricks [aria-pressed="true"] { background: var(--velvet); color: #fff }
 
-.story { font-size: 0.95rem }
-
 footer { display: flex; flex: 1; flex-direction: column; gap: 0.5rem; outline: none }
 
-/* The button's room is kept for it. If the page's height changed, the arcs could scroll. */
+/* Room is kept for a long story and the button. If the page's height changed, the arcs could scroll. */
+.story { min-height: 3lh; font-size: 0.95rem; line-height: 1.35 }
 footer :global(.actions) { min-height: 2.9rem }

@@ -37,3 +37,31 @@ test "the arcs don't shift as the button comes and goes, even with the page scro
     expect tab.bounding_box(css(".arcs")) == arcs
   }
 }
+
+test "the longest collision and the button fit the card, on a desktop and on a phone" {
+  (width, height) = each((1280, 800), (1280, 600), (390, 844), (340, 600))
+  tab = player.take_a_seat()
+  tab.resize(width, height)
+  for button in ["Pause", "Rehearsal", "Flash"] { tab.click(button) }
+  player.set_arcs(tab, [7, 6, 5, 4, 3])
+  (card, story) = (tab.bounding_box(css(".playbill")), tab.bounding_box(css(".story")))
+  button = tab.bounding_box("Let him juggle")
+  for box in [story, button] {
+    expect card.x < box.x and box.x + box.width < card.x + card.width
+    expect card.y < box.y and box.y + box.height < card.y + card.height
+  }
+
+  expect not story.overlaps(button) and not story.overlaps(tab.bounding_box(css(".timeline")))
+  expect not tab.overflows_horizontally(css("html"))
+}
+
+test "on a phone, the arcs don't shift as a long story gives way to a short one" {
+  tab = player.take_a_seat()
+  tab.resize(390, 844)
+  for button in ["Rehearsal", "Flash"] { tab.click(button) }
+  player.set_arcs(tab, [7, 6, 5, 4, 3])
+  tab.scroll_by(css(".playbill"), 0.0, 2000.0)
+  arcs = tab.bounding_box(css(".arcs"))
+  tab.click("Flash")
+  expect tab.bounding_box(css(".arcs")) == arcs
+}

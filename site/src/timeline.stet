@@ -55,6 +55,6 @@ view Mark(outcome: Outcome) {
     :threw(height) => <circle class="height-{height}" r="4"/>
     :rested => <circle class="height-0" r="2"/>
     :empty_handed => <g class="gap"><circle r="8"/><text>"?"</text></g>
-    :collided(_, _) | :dropped(_) => <g class="fall"><circle r="9"/><text>"×"</text></g>
+    :collided(_) | :dropped(_) => <g class="fall"><circle r="9"/><text>"×"</text></g>
   }
 }

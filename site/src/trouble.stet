@@ -4,14 +4,14 @@ import ./performance { Outcome, Performance, a_good_start_lasts, goes_well_befor
 import ./props { Prop }
 
 pub type Trouble =
-  | collision(beat: Size, first: Size, second: Size)
+  | collision(beat: Size, objects: List<Size>)
   | drop(beat: Size, object: Size)
   | empty_hand(beat: Size)
   | spare(beat: Size, object: Size)
 
 pub fn Trouble.beat(self) -> Size {
   match self {
-    :collision(beat, _, _) | :drop(beat, _) | :empty_hand(beat) | :spare(beat, _) => beat
+    :collision(beat, _) | :drop(beat, _) | :empty_hand(beat) | :spare(beat, _) => beat
   }
 }
 
@@ -36,7 +36,7 @@ pub fn find(throws: Row, object_count: Height) -> Trouble? {
     }
 
     match performance.step() {
-      :collided(first, second) => return :collision(beat, first, second)
+      :collided(objects) => return :collision(beat, objects)
       :dropped(object) => return :drop(beat, object)
       :empty_handed => if first_gap is none { first_gap = :empty_hand(beat) }
       :rested | :threw(_) => {}
@@ -49,7 +49,7 @@ pub fn find(throws: Row, object_count: Height) -> Trouble? {
 
 pub fn Trouble.headline(self) -> Text {
   match self {
-    :collision(_, _, _) => "Collision!"
+    :collision(_, _) => "Collision!"
     :drop(_, _) => "Dropped!"
     :empty_hand(_) => "Empty-handed!"
     :spare(_, _) => "Look out, Wilf!"
@@ -59,7 +59,10 @@ pub fn Trouble.headline(self) -> Text {
 // People count beats from 1.
 pub fn Trouble.told(self, offerings: [Prop]) -> Text {
   match self {
-    :collision(beat, first, second) => "On beat {beat + 1}, the {offerings[first].noun} and the {offerings[second].noun} come down in the same hand."
+    :collision(beat, objects) => {
+      names = props.joined(objects.map(object => "the {offerings[object].noun}"))
+      "On beat {beat + 1}, {names} come down in the same hand."
+    }
     :drop(beat, object) =>
       "On beat {beat + 1} his hand is resting, so he drops the {offerings[object].noun}."
     :empty_hand(beat) => "On beat {beat + 1} he has a throw to make, and nothing to throw."

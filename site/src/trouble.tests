@@ -25,7 +25,7 @@ test "no fall comes too late to be found" (row: Row, object_count: Height) {
   var performance = Performance(row, object_count)
   for _ in 0..30 * row.size { _ = performance.step() }
   has_fall = performance.objects.any(object => object is :fallen(_))
-  expect has_fall == (find(row, object_count) is some(:collision(_, _, _) | :drop(_, _)))
+  expect has_fall == (find(row, object_count) is some(:collision(_, _) | :drop(_, _)))
 }
 
 test "the trouble that's named is what happens on that beat" (row: Row, object_count: Height) {
@@ -34,7 +34,7 @@ test "the trouble that's named is what happens on that beat" (row: Row, object_c
   for _ in 0..grief.beat() { _ = performance.step() }
   outcome = performance.step()
   expect match grief {
-    :collision(_, first, second) => outcome == :collided(first, second)
+    :collision(_, objects) => outcome == :collided(objects)
     :drop(_, object) => outcome == :dropped(object)
     :empty_hand(_) => outcome == :empty_handed
     :spare(beat, object) => performance.objects[object] == :spare(beat)
