@@ -34,7 +34,8 @@ throw peaks on the line that has its number. A 0 is an empty hand.
   anyway.
 - In **Rehearsal**, Wilf tries any row of up to five throws.
 - Pause, slow motion and the band, which plays a note for each height, cost nothing.
-- Pause leaves the stage in view. It's how a learner studies a throw.
+- Pause leaves the stage in view. It's how a learner studies a throw. Nothing on a paused stage
+  moves: the roses and the audience wait too, and the curtain goes up or down without sliding.
 - The page opens paused for someone who has asked for less motion. A pause ends on five presses, and
   on nothing else: **Pause** itself, **Start the act**, a peek, **Send Wilf on**, and **Let him
   juggle**, which Rehearsal has just while the page is paused.

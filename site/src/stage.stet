@@ -7,6 +7,7 @@ import ./roses { ThrownRoses }
 import ./round { Phase }
 import ./scenery { Audience, Backdrop, Curtain, HeightLines, Proscenium, Spotlight }
 import ./show
+import ./tempo
 
 pub view Stage() {
   live phase: Phase? = if rehearsal.is_open { none } else { show.round.phase }
@@ -24,6 +25,7 @@ pub view Stage() {
 view Theater(is_curtain_down: Bool, is_cheering: Bool, children: view()) {
   <svg
     class="stage"
+    class.paused={tempo.is_paused}
     viewBox="-400 0 800 700"
     role="img"
     aria-label={if is_curtain_down { "The curtain is down" } else { "Juggling on the stage" }}
