@@ -57,6 +57,8 @@ These are proved, for every input:
 - **Any other row gets Wilf into trouble,** whatever its length, with none to seven objects
   (trouble.stet). The verdict is "Bravo!" just for her loop, and "A fine trick" just for another
   that he can keep up (critic.stet).
+- **A collision lists every object that reaches the hand on its beat, once each, and no others**
+  (performance.stet). Picking the collision to tell, and putting it into words, are only tested.
 - No performance gains or loses an object, even when it starts over. Each throw has the height that
   its row gives, and a beat changes only the objects that reach a hand on it (performance.stet,
   performer.stet).
@@ -73,10 +75,14 @@ These are proved, for every input:
   or whose answer was told, never changes again (round.stet). A later round may have the same loop.
 - Adding an act's roses keeps the better score, and changes no other act's (bouquet.stet).
 
-The proofs stop at the files that have vars or views. They don't say that the page passes these
+Those proofs stop at the files that have vars or views. They don't say that the page passes these
 rules the right values, or draws what they return. They're about calls that return, so they don't
 rule out a panic: indexes, ranges and `require` lines are checked at run time wherever the compiler
 can't prove them. The compiler does check that only sending Wilf on can save roses (app.stet).
+
+It also checks that the call which ends a pause is made only in starting an act, peeking, sending
+Wilf on or letting him juggle, and that only the switches can toggle it (app.stet). The first three
+are proved always to make that call (show.stet). Which button does which is only tested.
 
 These are only tested:
 
@@ -85,6 +91,11 @@ These are only tested:
 - That the shuffler finds a fresh pattern for every act.
 - That a round in progress waits as it was left, whether by mouse or keyboard, and that coming back
   to a lowered curtain shows nothing of the act.
+- That a pause ends on its five presses and no others. The tests find the buttons on each kind of
+  card, and press each one while paused. They try the tickets, switches and arcs too.
+- That "Let him juggle" fits the card, doesn't shift the arcs, and leaves the focus at the card's foot.
+- That a collision's story names just the objects that collide, in the order in which they were
+  offered. That's compared with a plain model, for every row of up to five throws.
 - That a card's buttons and arcs ignore a stray press just as they appear.
 - Which trouble a verdict names, with its beat and objects, and how near it says that a miss came.
 - All that's drawn and said. The page tests learn a pattern by following the objects on the screen,
@@ -96,6 +107,8 @@ These are only tested:
   browser has no room, and when what was saved is damaged or out of range.
 
 The band's notes and the words for a screen reader are tested as data, but nobody has listened to them.
+A test's browser skips CSS animations, so the tests see only that a paused stage has the class which
+stops them. That the curtain, roses and audience then keep still was checked by hand in Chromium.
 
 ## The code
 
