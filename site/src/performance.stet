@@ -263,7 +263,10 @@ fn outcome_of(objects: [Whereabouts], beat: Size, height: Height) -> Outcome {
 // The places of the objects that reach a hand on this beat.
 fn arriving_on(objects: [Whereabouts], beat: Size) -> List<Size> {
   claim every place in result { place < objects.size and objects[place].arrival() == beat }
-  claim every place, object in objects { if object.arrival() == beat { result.has(place) } }
+  claim every place, object in objects {
+    if object.arrival() == beat { result.has(place) }
+  }
+
   claim every i in 1..result.size { result[i - 1] < result[i] }
 
   var places = List<Size>()
