@@ -38,7 +38,7 @@ throw peaks on the line that has its number. A 0 is an empty hand.
   moves: the roses and the audience wait too, and the curtain goes up or down without sliding.
 - The page opens paused for someone who has asked for less motion. A pause ends on five presses, and
   on nothing else: **Pause** itself, **Start the act**, a peek, **Send Wilf on**, and **Let him
-  juggle**, which Rehearsal has just while the page is paused.
+  juggle**, which Rehearsal has just while the page is paused. A reload opens the page afresh.
 - If you change the row in Rehearsal while paused, the arcs, placard, chart and verdict show it at
   once, and Wilf starts it from its beginning when the pause ends.
 
