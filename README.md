@@ -22,6 +22,9 @@ throw peaks on the line that has its number. A 0 is an empty hand.
 - Drag the arcs, or use the arrow keys, or type the digits. Then **Send Wilf on**.
 - Wilf never fakes a drop. He keeps up a wrong row that can be juggled, and one that needs more
   objects leaves him empty-handed. Both count as misses.
+- At a "Bravo!", she starts from the throw that Wilf starts from, so that they move as one. Her
+  placard keeps the story's order, and its light starts at that throw. After a miss, she starts from
+  her own first throw.
 - A right answer wins three roses. Each peek or miss costs one, though never the last, and being
   told the answer wins none. The browser keeps each act's best.
 - An act's round in progress waits while you visit another act or Rehearsal, but is lost on a reload.
@@ -41,6 +44,37 @@ throw peaks on the line that has its number. A 0 is an empty hand.
   juggle**, which Rehearsal has just while the page is paused. A reload opens the page afresh.
 - If you change the row in Rehearsal while paused, the arcs, placard, chart and verdict show it at
   once, and Wilf starts it from its beginning when the pause ends.
+
+## The Tour
+
+The tenth ticket is twelve towns, played in order on three chances.
+
+| Towns | Objects | Loop's length | Heights | Help |
+|-|-|-|-|-|
+| 1–3 | 3 | 2–3 | 1–6 | trails |
+| 4–6 | 3 | 3–5 | 0–7 | trails |
+| 7–9 | 4 | 4–6 | 0–7 | trails |
+| 10–12 | 5 | 5–7 | 0–7 | none |
+
+- No pattern is a shorter loop repeated, and no loop is dealt twice in one tour.
+- The loop's length is a secret until the verdict. Every look lasts 47 beats from her first, unless
+  you end it.
+- The answer starts as three arcs, level at the number of objects, and a throw is added at that
+  height too. It may have one to seven throws. It wins if it's her loop from any starting point,
+  written once or several whole times.
+- A peek costs a chance, and isn't offered on the last. Each round takes one answer. A miss costs a
+  chance and tells her pattern, and **Play it again** deals a fresh one in that town.
+- Winning town 3, 6 or 9 gives a chance back at its verdict, up to three. The tour ends when no
+  chance is left or town 12 is won, and only then is there a **New tour**.
+- The ticket shows the most towns won in any one tour. The Tour never changes the roses or the Gazette.
+- A tour waits while you visit other tickets, even partway through a look. It survives a reload,
+  which ends a look.
+- Two windows share one tour, arcs and all. A look shows only in the window that took it, and the
+  other has the curtain down. A press on a card that's out of date only brings the card up to date.
+- A damaged saved tour starts afresh. The roses and the ticket's number are saved apart from it.
+- If the browser can't save, the tour plays on in that window, and the card says so. If a look or an
+  answer can't be saved, an older save of that round is erased, since a reload would give it again.
+  That tour then lasts only as long as its window, unless a later save works.
 
 ## The rules, and how they're checked
 
