@@ -25,6 +25,10 @@
 .program :global([role="tab"]:focus-visible) { outline: 2px solid var(--gold); outline-offset: 2px }
 .program :global(.rose-row) { margin: 0 }
 
+/* An unwon rose is outlined in the color of its ticket's name, so it shows on dark and on cream. */
+.program :global(.rose-row .missing) { opacity: 0.7; filter: none }
+.program :global(.rose-row .missing path) { fill: none; stroke: currentColor; stroke-width: 2.5 }
+
 .ticket-name { font: 700 0.95rem var(--font-heading) }
 
 @media (max-width: 64rem) {
