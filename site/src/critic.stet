@@ -8,13 +8,16 @@ import ./trouble
 pub data Notice { headline: Text, story: Text }
 
 pub fn review(answer: Row, original: Row, offerings: [Prop]) -> Notice {
-  claim (result.headline == "Bravo!") == loops.is_same_loop(answer, original)
+  claim (result.headline == "Bravo!") == loops.makes_throws_of(answer, original)
+  claim if answer.size == original.size {
+    (result.headline == "Bravo!") == loops.is_same_loop(answer, original)
+  }
 
   // A wrong answer is called a fine trick just when Wilf can keep it up.
   claim (result.headline == "A fine trick, but not hers")
-    == (is_pattern_for(answer, offerings.size) and not loops.is_same_loop(answer, original))
+    == (is_pattern_for(answer, offerings.size) and not loops.makes_throws_of(answer, original))
 
-  if loops.starting_point(answer, original) is some(start) {
+  if loops.joining_point(answer, original) is some(start) {
     story = if start == 0 {
       "She threw {spelled(original)}, just as you called it."
     } else {

@@ -18,6 +18,16 @@ test "a right answer is told where it started" {
     == "She threw 5 3 1. You started at her throw 3, and it’s the same loop."
 }
 
+test "her loop written several whole times is right, and part of another time isn't" {
+  answers: List<Row> = [[1, 5], [5, 1, 5, 1], [1, 5, 1, 5, 1, 5], [3], [4, 2]]
+  expect answers.map(answer => review(answer, [5, 1], offered).headline)
+    == ["Bravo!", "Bravo!", "Bravo!", "A fine trick, but not hers", "A fine trick, but not hers"]
+  expect review([5, 1, 5], [5, 1], offered) == Notice {
+    headline: "Collision!",
+    story: "On beat 9, the turnip and the teapot come down in the same hand.",
+  }
+}
+
 test "a collision names its objects in the order in which they were offered" {
   expect review([4, 3, 2], [4, 2, 3], [:turnip, :clock, :cactus]) == Notice {
     headline: "Collision!",

@@ -1,5 +1,5 @@
 // Comparing two rows as loops, which have no beginning.
-import ./pattern { Row }
+import ./pattern { Row, height_on }
 
 // The same loop, begun `start` beats later.
 pub fn turned(row: Row, start: Size) -> Row {
@@ -33,6 +33,38 @@ pub fn is_same_loop(answer: Row, original: Row) -> Bool {
   claim result == any cut in 0..original.size { answer == original[cut..] + original[..cut] }
 
   starting_point(answer, original) is not none
+}
+
+// Looped forever, the answer makes the throws that `original` makes from its beat `start` on.
+pub spec fn keeps_step(answer: Row, original: Row, start: Size) -> Bool {
+  every beat: Size {
+    answer[beat % answer.size] == original[(start + beat) % original.size]
+  }
+}
+
+pub spec fn makes_throws_of(answer: Row, original: Row) -> Bool {
+  any start in 0..original.size { keeps_step(answer, original, start) }
+}
+
+// As `starting_point`, but the answer may go round the loop several times, as 1 5 1 5 does 5 1.
+pub fn joining_point(answer: Row, original: Row) -> Size? {
+  claim (result is not none) == makes_throws_of(answer, original)
+  claim if result is some(start) {
+    start < original.size and keeps_step(answer, original, start)
+  }
+
+  // Between rows of one length, as in an act, it accepts nothing more.
+  claim if answer.size == original.size { (result is not none) == is_same_loop(answer, original) }
+
+  // After this many beats, both rows are back where they began.
+  beats = answer.size * original.size
+  for start in 0..original.size {
+    if every beat in 0..beats { height_on(answer, beat) == height_on(original, start + beat) } {
+      return start
+    }
+  }
+
+  none
 }
 
 // Whether the row is a shorter loop written out several times, as 4 2 4 2 is.
