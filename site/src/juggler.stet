@@ -74,10 +74,12 @@ pub view Placard(artist: Artist, performer: Performer, is_secret: Bool = false) 
   <g class="placard placard-{artist.name}" transform="translate(0 634)">
     <rect x="-104" width="208" height="62" rx="8"/>
     <text class="billing" y="14">{artist.billing}</text>
-    for place, height in throws key place {
+    for place in 0..throws.size {
+      beat = (place - performer.first_place).floor_mod(throws.size)
+      height = throws[beat]
       <g
         class="throw height-{if is_secret { 0 } else { height }}"
-        class.lit={performer.place() == place}
+        class.lit={performer.place() == beat}
         transform="translate({(2 * place + 1 - throws.size) * 19} 42)"
       >
         <circle r="16"/>

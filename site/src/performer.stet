@@ -1,6 +1,7 @@
 // A performance with a clock, so that it can be drawn between its beats.
 import ./acts { Act }
-import ./pattern { Height, Row, is_pattern_for, max_height, never_collides }
+import ./loops
+import ./pattern { Height, Pattern, Row, height_on, is_pattern_for, max_height, never_collides }
 import ./performance { Outcome, Performance, offerings_match_average }
 import ./trouble { Trouble }
 
@@ -14,6 +15,8 @@ pub type Performer {
   // In beats since the first one.
   pub readonly time: F64 = -lead_in,
   pub readonly latest: Outcome? = none,
+  // The place on the performer's placard of the first throw.
+  pub readonly first_place: Size = 0,
 }
   claim (@trouble is none) == is_pattern_for(@performance.throws, @performance.objects.size)
   // Starting over changes neither the row nor the number of objects.
@@ -38,6 +41,20 @@ pub fn warming_up(act: Act) -> Performer {
   var performer = Performer([act.objects], act.objects)
   _ = performer.advance(10.0)
   performer
+}
+
+// Madame at a verdict. If the answer is right, she starts from the throw that Wilf starts from.
+pub fn beside(answer: Row, pattern: Pattern) -> Performer {
+  claim loops.is_same_loop(result.performance.throws, pattern.throws)
+  claim result.performance.objects.size == pattern.objects
+  claim if loops.makes_throws_of(answer, pattern.throws) {
+    every beat: Size { height_on(result.performance.throws, beat) == height_on(answer, beat) }
+  } else {
+    result.performance.throws == pattern.throws
+  }
+
+  start = loops.joining_point(answer, pattern.throws) else 0
+  Performer { ..Performer(loops.turned(pattern.throws, start), pattern.objects), first_place: start }
 }
 
 // Wilf at rehearsal.

@@ -17,6 +17,14 @@ pub fn level_of(tab: BrowserTab, artist: Str, object: Int) -> F64 {
   transform.cut(')').0.cut(' ').1?.to_float() else panic("it has no y")
 }
 
+// Where each object on the stage is drawn.
+pub fn poses(tab: BrowserTab, artist: Str) -> List<Text?> {
+  List.filled_by(
+    tab.count(css(".juggler-{artist} .object")),
+    object => tab.attribute(css(".juggler-{artist} .object-{object}"), "transform"),
+  )
+}
+
 // The object that's being carried, which dips just below the level of the catches.
 fn in_hand(tab: BrowserTab, artist: Str) -> Int? {
   for object in 0..tab.count(css(".juggler-{artist} .object")) {

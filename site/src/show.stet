@@ -4,7 +4,7 @@ import ./acts { Act }
 import ./band
 import ./pattern { Height, Row }
 import ./performance { Outcome }
-import ./performer { Performer, warming_up }
+import ./performer { Performer, beside, warming_up }
 import ./round { Round }
 import ./tempo
 import ./winnings
@@ -18,8 +18,10 @@ data Scene { round: Round, madame: Performer, wilf: Performer? }
 // The other acts that the player has left partway through.
 var waiting = Map<Act, Scene>()
 
-// From the start of the act, she juggles the pattern that the answer is judged against.
-tested claim @round.phase == :ready or @madame.performance.throws == @round.pattern.throws
+// From the start of the act, she juggles the pattern that the answer is judged against. Once it's
+// solved, the answer is that pattern, from the throw where they both start.
+tested claim @round.phase == :ready
+  or @madame.performance.throws == if @round.phase == :solved { @round.answer } else { @round.pattern.throws }
 tested claim @madame.trouble is none and @madame.performance.objects.size == @round.act.objects
 
 // At a verdict, Wilf juggles the answer as it was given, with as many objects as she has.
@@ -62,17 +64,13 @@ pub fn go_to(act: Act) {
 
 pub fn encore() { begin(@round.act) }
 
-fn cue_madame() {
-  @madame = Performer(@round.pattern.throws, @round.pattern.objects)
-  tempo.resume()
-}
-
 pub fn watch() {
   claim tempo.resume called
 
   @round.watch()
-  cue_madame()
+  @madame = Performer(@round.pattern.throws, @round.pattern.objects)
   @wilf = none
+  tempo.resume()
 }
 
 pub fn drop_curtain() { @round.drop_curtain() }
@@ -88,8 +86,9 @@ pub fn submit() {
     band.fanfare()
   }
 
-  cue_madame()
+  @madame = beside(@round.answer, @round.pattern)
   @wilf = Performer(@round.answer, @round.pattern.objects)
+  tempo.resume()
 }
 
 pub fn give_up() { @round.give_up() }

@@ -5,20 +5,12 @@ with test_tabs
 
 fn is_pause_on(tab: BrowserTab) -> Bool { tab.attribute("Pause", "aria-pressed") == "true" }
 
-// Where each object on the stage is drawn.
-fn poses(tab: BrowserTab, artist: Str) -> List<Text?> {
-  List.filled_by(
-    tab.count(css(".juggler-{artist} .object")),
-    object => tab.attribute(css(".juggler-{artist} .object-{object}"), "transform"),
-  )
-}
-
 // The jugglers whose objects move in the next five seconds.
 fn who_moves(tab: BrowserTab) -> List<Text> {
   artists: List<Text> = ["madame", "wilf"]
-  before = Map.of(artists, artist => (artist, poses(tab, artist)))
+  before = Map.of(artists, artist => (artist, player.poses(tab, artist)))
   wait(5s)
-  artists.filter(artist => before.get(artist) != poses(tab, artist))
+  artists.filter(artist => before.get(artist) != player.poses(tab, artist))
 }
 
 test "with reduced motion, a row that's typed in Rehearsal waits for \"Let him juggle\"" {

@@ -10,15 +10,39 @@ fn drawn_as(tab: BrowserTab, object: Int) -> Prop {
   ) else panic("it has no picture")
 }
 
-test "Wilf juggles the answer as it was given, beside the original" {
+test "Wilf juggles the answer as it was given, and she starts a right one where he does" {
   tab = player.take_a_seat()
   throws = player.study(tab, 2)
   player.answer(tab, throws.reversed())
   artist = each("madame", "wilf")
-  expected = if artist == "wilf" { throws.reversed() } else { throws }
-  expect player.count_throws(tab, artist, 2) == expected
-  expect tab.texts(css(".placard-{artist} .throw")) == player.written(expected)
+  billed = if artist == "wilf" { throws.reversed() } else { throws }
+  expect player.count_throws(tab, artist, 2) == throws.reversed()
+  expect tab.texts(css(".placard-{artist} .throw")) == player.written(billed)
   expect tab.count(css(".burst")) == 0
+}
+
+test "at a Bravo they move as one, and her placard still reads as the story does" {
+  tab = player.take_a_seat()
+  player.choose_ticket(tab, 7)
+  throws = player.study(tab, 5)
+  player.answer(tab, throws[2..] + throws[..2])
+  hers = player.written(throws)
+  expect tab.texts(css(".story"))
+    == ["She threw {hers.join(" ")}. You started at her throw 3, and it’s the same loop."]
+  expect tab.texts(css(".placard-madame .throw")) == hers
+  wait(beat * 2 + 300ms)
+  for place in [3, 4, 5, 1, 2, 3, 4, 5, 1, 2] {
+    wait(beat)
+    expect player.poses(tab, "madame") == player.poses(tab, "wilf")
+    expect tab.count(css(".placard-madame .lit:nth-of-type({place})")) == 1
+  }
+}
+
+test "after a miss, she starts from her own first throw" {
+  tab = player.take_a_seat()
+  throws = player.study(tab, 2)
+  player.answer(tab, [throws[1], 7])
+  expect player.count_throws(tab, "madame", 2) == throws
 }
 
 test "the objects that the card names are the ones that collide" {
