@@ -38,8 +38,7 @@ pub fn Act.beats_on_stage(self) -> Int {
   12 + 5 * @beats
 }
 
-const trades_in_a_shuffle = 60
-const max_shuffles = 200
+pub const max_shuffles = 200
 
 // Makes up a pattern for the act. It keeps shuffling to avoid one that's a shorter loop in
 // disguise, or that's the one which the player has just seen.
@@ -54,24 +53,10 @@ pub fn Act.compose(self, just_seen: Row?, edit rng: Rng) -> Pattern {
   for _ in 0..max_shuffles {
     invariant stays_within(composed.throws, @lowest, @highest)
 
-    @shuffle(edit composed, edit rng)
+    composed.shuffle(@lowest, @highest, edit rng)
     is_stale = just_seen is some(seen) and loops.is_same_loop(composed.throws, seen)
     if not is_stale and not loops.repeats_itself(composed.throws) { return composed }
   }
 
   panic("every act has at least two loops, and a shuffle soon finds a fresh one")
-}
-
-fn Act.shuffle(self, edit composed: Pattern, edit rng: Rng) {
-  claim composed.objects == old composed.objects
-    and composed.throws.size == old composed.throws.size
-  claim if stays_within(old composed.throws, @lowest, @highest) {
-    stays_within(composed.throws, @lowest, @highest)
-  }
-
-  for _ in 0..trades_in_a_shuffle {
-    beat = rng.below(@beats)
-    gap = 1 + rng.below(@beats - 1)
-    composed.trade_landings(beat, gap, @lowest, @highest)
-  }
 }

@@ -1,5 +1,6 @@
 // Juggling patterns. A juggler makes one throw on each beat, and its height is the number of beats
 // that pass before the same object is thrown again. A row of heights repeats forever.
+import random { Rng }
 
 part proofs/pattern
 
@@ -93,6 +94,19 @@ pub fn Pattern.trade_landings(edit self, beat: Size, gap: Size, lowest: Height, 
   @throws[beat] = longer
   @throws[other] = shorter
   proof trade_keeps_rules(before, @throws, beat, gap, other)
+}
+
+const trades_in_a_shuffle = 60
+
+pub fn Pattern.shuffle(edit self, lowest: Height, highest: Height, edit rng: Rng) {
+  claim @objects == old @objects and @throws.size == old @throws.size
+  claim if stays_within(old @throws, lowest, highest) { stays_within(@throws, lowest, highest) }
+
+  for _ in 0..trades_in_a_shuffle {
+    beat = rng.below(@throws.size)
+    gap = 1 + rng.below(@throws.size - 1)
+    @trade_landings(beat, gap, lowest, highest)
+  }
 }
 
 // Landing apart within one turn of the loop is enough to land apart forever.

@@ -1,0 +1,169 @@
+// One tour: the town that it has reached, the chances left, and the round that's being played
+// there.
+import random { Rng }
+import ./loops { is_same_loop, joining_point, makes_throws_of }
+import ./pattern { Height, Pattern, Row }
+import ./props { Prop }
+import ./towns { Town }
+
+pub const most_chances = 3
+pub const longest_answer = 7
+const first_arcs = 3
+
+// It's the same for every loop, so that the countdown doesn't give her length away.
+pub const beats_in_a_look = 47
+
+pub type Chances = Int where 0 <= it <= most_chances
+
+// Whether she's juggling just now is no part of this. A look is counted as it begins, and only the
+// window that took it shows it.
+pub type Progress = ready | begun | won | missed
+
+pub type Tour {
+  pub readonly town: Town,
+  pub readonly chances: Chances,
+  // The patterns of the rounds before this one.
+  pub readonly earlier: List<Row>,
+  pub readonly pattern: Pattern,
+  pub readonly offerings: List<Prop>,
+  pub readonly answer: Row,
+  pub readonly progress: Progress,
+}
+  claim @town.leg.allows(@pattern) and @offerings.size == @pattern.objects
+  claim every seen in @earlier { not is_same_loop(@pattern.throws, seen) }
+  claim @answer.size <= longest_answer
+  // A right answer is never turned down, and a wrong one is never applauded.
+  claim if @progress == :won { joining_point(@answer, @pattern.throws) is not none }
+  claim if @progress == :missed { joining_point(@answer, @pattern.throws) is none }
+  // Only a miss can take the last chance.
+  claim @chances > 0 or @progress == :missed
+  // A round keeps its pattern until its verdict, and the tour remembers it from then on.
+  claim every method {
+    if old @has_verdict() and @progress == :ready {
+      @earlier == old @earlier + [old @pattern.throws]
+    } else {
+      identical(@pattern, old @pattern)
+        and @offerings == old @offerings
+        and @town == old @town
+        and @earlier == old @earlier
+    }
+  }
+  // There's no way back to a pattern's free look, and none back from its verdict to the arcs.
+  claim every method {
+    if old @progress == :begun { @progress != :ready }
+  }
+  claim every method {
+    if old @has_verdict() { @progress == :ready or identical(self, old self) }
+  }
+  claim every method {
+    if old @is_over() { identical(self, old self) }
+  }
+  // Only a win adds a town or gives a chance back.
+  claim every method {
+    if old @progress == :begun and @progress == :won {
+      @towns_won() == old @towns_won() + 1
+    } else {
+      @towns_won() == old @towns_won() and @chances <= old @chances
+    }
+  }
+
+pub fn Tour.new(edit rng: Rng) -> Tour {
+  claim result.town.number() == 1 and result.chances == 3 and result.progress == :ready
+
+  deal(Town.all[0], most_chances, [], edit rng)
+}
+
+fn deal(town: Town, chances: Chances, take earlier: List<Row>, edit rng: Rng) -> Tour {
+  require chances > 0
+  claim result.answer.size == 3 and every height in result.answer { height == town.leg.objects }
+
+  pattern = town.leg.compose(earlier, edit rng)
+  Tour {
+    town,
+    chances,
+    earlier,
+    pattern,
+    offerings: props.collect(town.leg.objects, edit rng),
+    answer: List.filled(first_arcs, town.leg.objects),
+    progress: :ready,
+  }
+}
+
+pub fn Tour.towns_won(self) -> Int { Int(@town) + Int(@progress == :won) }
+pub fn Tour.has_verdict(self) -> Bool { @progress is :won | :missed }
+pub fn Tour.is_over(self) -> Bool { @chances == 0 or @towns_won() == Town.all.size }
+pub fn Tour.can_peek(self) -> Bool { @progress == :begun and @chances > 1 }
+
+// Returns whether the player may watch her.
+pub fn Tour.take_look(edit self) -> Bool {
+  claim result == (old @progress == :ready or (old @progress == :begun and old @chances > 1))
+  claim if result {
+    @progress == :begun and @answer == old @answer
+  } else {
+    identical(self, old self)
+  }
+
+  // Every look but a round's first costs a chance.
+  claim if result { @chances == old @chances - Int(old @progress != :ready) }
+
+  if @progress == :ready {
+    @progress = :begun
+  } else if @can_peek() {
+    @chances -= 1
+  } else {
+    return false
+  }
+
+  true
+}
+
+pub fn Tour.set_answer(edit self, take answer: Row) {
+  require answer.size <= longest_answer
+  claim @answer == if @progress == :begun { answer } else { old @answer }
+  claim @progress == old @progress and @chances == old @chances
+
+  if @progress == :begun { @answer = answer }
+}
+
+pub fn Tour.submit(edit self) {
+  claim if old @progress == :begun {
+    @progress == if makes_throws_of(@answer, @pattern.throws) { :won } else { :missed }
+  } else {
+    identical(self, old self)
+  }
+
+  claim @answer == old @answer
+  claim if old @progress == :begun {
+    @chances
+      == if @progress == :missed {
+        old @chances - 1
+      } else if @town.number() is 3 | 6 | 9 {
+        min(old @chances + 1, 3)
+      } else {
+        old @chances
+      }
+  }
+
+  if @progress != :begun { return }
+  if joining_point(@answer, @pattern.throws) is none {
+    @progress = :missed
+    @chances -= 1
+  } else {
+    @progress = :won
+    if @town.gives_chance_back() and @chances < most_chances { @chances += 1 }
+  }
+}
+
+// Deals the next round: in the next town after a win, and in the same one after a miss.
+pub fn Tour.play_on(edit self, edit rng: Rng) {
+  claim if old @has_verdict() and not old @is_over() {
+    @progress == :ready and @town.number() == old @towns_won() + 1
+  } else {
+    identical(self, old self)
+  }
+
+  claim @chances == old @chances
+
+  if not @has_verdict() or @is_over() { return }
+  self = deal(Town.all[@towns_won()], @chances, @earlier + [@pattern.throws], edit rng)
+}
