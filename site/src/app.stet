@@ -1,6 +1,7 @@
 import widgets/tabs
 import widgets/tooltips
 import ./controls { Controls }
+import ./lobby
 import ./playbill { Playbill }
 import ./program { Program }
 import ./rehearsal
@@ -28,7 +29,10 @@ view Page() {
     <tabs.Panel id="program" class="house">
       <div id="stage" class="stage-frame"><Stage/></div>
       <section id="playbill" class="playbill" tabindex="-1">
-        if rehearsal.is_open { <RehearsalCard/> } else { <Playbill/> }
+        match lobby.attraction {
+          :acts => <Playbill/>
+          :rehearsal => <RehearsalCard/>
+        }
       </section>
     </tabs.Panel>
     <tooltips.Tooltips/>

@@ -1,5 +1,4 @@
 // A performance with a clock, so that it can be drawn between its beats.
-import ./acts { Act }
 import ./loops
 import ./pattern { Height, Pattern, Row, height_on, is_pattern_for, max_height, never_collides }
 import ./performance { Outcome, Performance, offerings_match_average }
@@ -35,10 +34,10 @@ pub fn Performer.new(throws: Row, object_count: Height) -> Performer {
 }
 
 // She warms up with level throws, which give nothing away, and is already under way.
-pub fn warming_up(act: Act) -> Performer {
-  claim result.performance.objects.size == act.objects and result.trouble is none
+pub fn warming_up(objects: Height) -> Performer {
+  claim result.performance.objects.size == objects and result.trouble is none
 
-  var performer = Performer([act.objects], act.objects)
+  var performer = Performer([objects], objects)
   _ = performer.advance(10.0)
   performer
 }
@@ -48,13 +47,18 @@ pub fn beside(answer: Row, pattern: Pattern) -> Performer {
   claim loops.is_same_loop(result.performance.throws, pattern.throws)
   claim result.performance.objects.size == pattern.objects
   claim if loops.makes_throws_of(answer, pattern.throws) {
-    every beat: Size { height_on(result.performance.throws, beat) == height_on(answer, beat) }
+    every beat: Size {
+      height_on(result.performance.throws, beat) == height_on(answer, beat)
+    }
   } else {
     result.performance.throws == pattern.throws
   }
 
   start = loops.joining_point(answer, pattern.throws) else 0
-  Performer { ..Performer(loops.turned(pattern.throws, start), pattern.objects), first_place: start }
+  Performer {
+    ..Performer(loops.turned(pattern.throws, start), pattern.objects),
+    first_place: start,
+  }
 }
 
 // Wilf at rehearsal.

@@ -1,39 +1,62 @@
 // The card beside the stage, which says what's going on and what to do next.
 import ./actions { Actions }
+import ./acts { Help }
+import ./pattern { Height }
+import ./performer { Performer }
 import ./prop_art { PropArt }
-import ./props
+import ./props { Prop }
 import ./recall { Recall }
+import ./round { Phase }
 import ./show
 import ./verdict { Verdict }
 
 pub view Playbill() {
   live act = show.round.act
 
-  // On a phone the card is under the stage, and there may not be room for both.
-  task follow_the_action {
-    restart on show.round.phase
-
-    match show.round.phase {
-      :ready => {}
-      :recalling => Window.scroll_into_view("playbill")
-      else => Window.scroll_into_view("stage")
-    }
-  }
-
+  <FollowTheAction phase={show.round.phase}/>
   <hgroup>
     <p class="kicker">"Act {@act.numeral} · {@act.objects} objects · a loop of {@act.beats}"</p>
     <h2>{@act.title}</h2>
   </hgroup>
   match show.round.phase {
     :ready => <Introduction/>
-    :watching => <Watching/>
-    :recalling => <Recall/>
+    :watching => <Watching
+      madame={show.madame}
+      offerings={show.round.offerings}
+      help={@act.help}
+      lowest={@act.lowest}
+      time_used={show.time_used}
+      on.finish={show.drop_curtain()}
+    >
+      "Find the {@act.beats} throws that repeat."
+    </Watching>
+    :recalling => <Recall
+      answer={show.round.answer}
+      objects={@act.objects}
+      peek_label={if show.round.prize > 1 { "Peek (costs a rose)" } else { "Peek" }}
+      on.set={show.set_throw(value.beat, value.height)}
+      on.peek={show.watch()}
+      on.send={show.submit()}
+    />
     :missed | :solved | :revealed => <Verdict/>
   }
 }
 
+// On a phone the card is under the stage, and there may not be room for both.
+pub view FollowTheAction(phase: Phase) {
+  task scroll {
+    restart on phase
+
+    match phase {
+      :ready => {}
+      :recalling => Window.scroll_into_view("playbill")
+      else => Window.scroll_into_view("stage")
+    }
+  }
+}
+
 view Introduction() {
-  <Offerings/>
+  <Offerings offerings={show.round.offerings}/>
   <ol class="steps">
     <li>
       <b>"Watch."</b>
@@ -51,23 +74,31 @@ view Introduction() {
   </Actions>
 }
 
-view Watching() {
-  <Offerings/>
-  <p class="lead">"Find the {show.round.act.beats} throws that repeat."</p>
-  <p class="aside">{show.round.act.help.promise}</p>
-  <Key/>
-  <SpokenThrow/>
+pub view Watching(
+  madame: Performer,
+  offerings: [Prop],
+  help: Help,
+  lowest: Height,
+  time_used: F64,
+  on.finish,
+  children: view(),
+) {
+  <Offerings offerings={offerings}/>
+  <p class="lead">children()</p>
+  <p class="aside">{help.promise}</p>
+  <Key lowest={lowest}/>
+  <SpokenThrow madame={madame}/>
   <label class="countdown">
-    "Until the curtain drops" <progress max="1" value={1.0 - show.time_used}></progress>
+    "Until the curtain drops" <progress max="1" value={1.0 - time_used}></progress>
   </label>
   <Actions>
-    <button class="primary" on.click={show.drop_curtain()}>"I’ve got it"</button>
+    <button class="primary" on.click={on.finish()}>"I’ve got it"</button>
   </Actions>
 }
 
-view Key() {
+view Key(lowest: Height) {
   <dl class="key">
-    if show.round.act.lowest == 0 {
+    if lowest == 0 {
       <KeyEntry heights={[0]} meaning="An empty hand, at her hip"/>
     }
     <KeyEntry heights={[1]} meaning="A quick pass across"/>
@@ -84,21 +115,21 @@ view KeyEntry(heights: [Int], meaning: Str) {
 }
 
 // A screen reader hears each throw in every act, in place of seeing it.
-view SpokenThrow() {
+view SpokenThrow(madame: Performer) {
   <p class="sr-only spoken" aria-live="assertive">
-    if show.madame.place() is some(place) {
-      <span key={show.madame.performance.next_beat}>{show.madame.performance.throws[place]}</span>
+    if madame.place() is some(place) {
+      <span key={madame.performance.next_beat}>{madame.performance.throws[place]}</span>
     }
   </p>
 }
 
-view Offerings() {
+pub view Offerings(offerings: [Prop]) {
   <figure class="offerings">
     <div aria-hidden="true">
-      for prop in show.round.offerings {
+      for prop in offerings {
         <svg viewBox="-42 -42 84 84"><PropArt prop={prop}/></svg>
       }
     </div>
-    <figcaption>"The audience offers {props.listed(show.round.offerings)}."</figcaption>
+    <figcaption>"The audience offers {props.listed(offerings)}."</figcaption>
   </figure>
 }

@@ -2,7 +2,7 @@
 import icons { Icon }
 import widgets/tabs
 import ./acts { Act }
-import ./rehearsal
+import ./lobby
 import ./roses { RoseRow }
 import ./show
 import ./winnings
@@ -11,11 +11,16 @@ type Ticket = act(Act) | rehearsal
 
 const tickets: List<Ticket> = Act.all.map(act => Ticket.act(act)) + [Ticket.rehearsal]
 
+live chosen: Ticket = match lobby.attraction {
+  :acts => :act(show.round.act)
+  :rehearsal => :rehearsal
+}
+
 fn admit(ticket: Ticket) {
   match ticket {
-    :rehearsal => rehearsal.open()
+    :rehearsal => lobby.enter(:rehearsal)
     :act(act) => {
-      rehearsal.close()
+      lobby.enter(:acts)
       show.go_to(act)
     }
   }
@@ -27,7 +32,7 @@ pub view Program() {
     class="program"
     aria-label="Tonight’s program"
     items={tickets}
-    selected={if rehearsal.is_open { Ticket.rehearsal } else { Ticket.act(show.round.act) }}
+    selected={@chosen}
     on.select={admit(value)}
   >
     view label(ticket) {

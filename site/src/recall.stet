@@ -1,30 +1,26 @@
 // The card on which the player rebuilds the pattern.
 import ./actions { Actions, settling }
-import ./arcs { Arcs }
-import ./show
+import ./arcs { Arcs, Setting }
+import ./pattern { Height, Row }
 
-pub view Recall() {
-  live answer = show.round.answer
-  live objects = show.round.pattern.objects
+pub view Recall(answer: Row, objects: Height, peek_label: Str, on.set: Setting, on.peek, on.send) {
   live card = settling()
 
-  <form class.settling={not @card.is_settled} on.submit={show.submit()}>
+  <form class.settling={not @card.is_settled} on.submit={on.send()}>
     <p class="aside">
       "Drag each arc to its height, or type the numbers. Start anywhere in the loop."
     </p>
-    <Arcs row={@answer} takes_focus={true} on.set={show.set_throw(value.beat, value.height)}/>
+    <Arcs row={answer} takes_focus={true} on.set={on.set(value)}/>
     <p class="aside average">
-      "Your throws average " <b>{arcs.average(@answer)}</b>
-      if @answer.sum() == @objects * @answer.size {
-        ", just right for {@objects} objects."
+      "Your throws average " <b>{arcs.average(answer)}</b>
+      if answer.sum() == objects * answer.size {
+        ", just right for {objects} objects."
       } else {
-        ", but {@objects} objects need {@objects}."
+        ", but {objects} objects need {objects}."
       }
     </p>
     <Actions>
-      <button type="button" on.click={show.watch()}>
-        if show.round.prize > 1 { "Peek (costs a rose)" } else { "Peek" }
-      </button>
+      <button type="button" on.click={on.peek()}>{peek_label}</button>
       <button class="primary">"Send Wilf on"</button>
     </Actions>
   </form>

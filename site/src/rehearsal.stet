@@ -6,12 +6,8 @@ import ./tempo
 
 pub const longest_row = 5
 
-pub var is_open = false
 pub var wilf = attempting([4, 4, 1])
 pub live row = @wilf.performance.throws
-
-pub fn open() { @is_open = true }
-pub fn close() { @is_open = false }
 
 pub fn try_out(throws: Row) { @wilf = attempting(throws) }
 

@@ -10,7 +10,7 @@ import ./tempo
 import ./winnings
 
 pub var round = deal(winnings.bouquet.first_unwon(), none)
-pub var madame = warming_up(@round.act)
+pub var madame = warming_up(@round.act.objects)
 pub var wilf: Performer? = none
 
 data Scene { round: Round, madame: Performer, wilf: Performer? }
@@ -21,7 +21,9 @@ var waiting = Map<Act, Scene>()
 // From the start of the act, she juggles the pattern that the answer is judged against. Once it's
 // solved, the answer is that pattern, from the throw where they both start.
 tested claim @round.phase == :ready
-  or @madame.performance.throws == if @round.phase == :solved { @round.answer } else { @round.pattern.throws }
+  or @madame.performance.throws
+    == if @round.phase == :solved { @round.answer } else { @round.pattern.throws }
+
 tested claim @madame.trouble is none and @madame.performance.objects.size == @round.act.objects
 
 // At a verdict, Wilf juggles the answer as it was given, with as many objects as she has.
@@ -41,7 +43,7 @@ fn deal(act: Act, just_seen: Row?) -> Round {
 
 fn begin(act: Act) {
   @round = deal(act, @round.pattern.throws)
-  @madame = warming_up(act)
+  @madame = warming_up(act.objects)
   @wilf = none
 }
 

@@ -1,5 +1,7 @@
 // The stage, with whoever is performing on it.
+import ./acts { Help }
 import ./juggler { Call, Juggler, Placard }
+import ./lobby
 import ./performer { Performer }
 import ./props { Prop }
 import ./rehearsal
@@ -10,15 +12,26 @@ import ./show
 import ./tempo
 
 pub view Stage() {
-  live phase: Phase? = if rehearsal.is_open { none } else { show.round.phase }
+  live phase: Phase? = match lobby.attraction {
+    :acts => show.round.phase
+    :rehearsal => none
+  }
 
   <Theater is_curtain_down={@phase == :recalling} is_cheering={@phase == :solved}>
-    if rehearsal.is_open {
-      <Understudy performer={rehearsal.wilf} offerings={Prop.all}/>
-    } else {
-      <Cast key={show.round.act}/>
+    match lobby.attraction {
+      :acts => {
+        <Cast
+          key={show.round.act}
+          phase={show.round.phase}
+          help={show.round.act.help}
+          offerings={show.round.offerings}
+          madame={show.madame}
+          wilf={show.wilf}
+        />
+        if @phase == :solved { <ThrownRoses count={show.round.prize}/> }
+      }
+      :rehearsal => <Understudy performer={rehearsal.wilf} offerings={Prop.all}/>
     }
-    if @phase == :solved { <ThrownRoses count={show.round.prize}/> }
   </Theater>
 }
 
@@ -44,8 +57,8 @@ const curtain_fall = 600ms
 
 // The act's cast leaves once the curtain has hidden it. Coming back to the act doesn't bring it on
 // again, or the player would get a free peek while the curtain fell.
-view Cast() {
-  live is_curtain_down = show.round.phase == :recalling
+view Cast(phase: Phase, help: Help, offerings: [Prop], madame: Performer, wilf: Performer?) {
+  live is_curtain_down = phase == :recalling
   var has_left = @is_curtain_down
 
   task leave {
@@ -56,37 +69,38 @@ view Cast() {
   }
 
   if @has_left { return }
-  if show.wilf is some(wilf) { <Duet wilf={wilf}/> } else { <Solo/> }
+  if wilf is some(understudy) {
+    <Duet
+      madame={madame}
+      wilf={understudy}
+      offerings={offerings}
+      help={help}
+      is_secret={phase is not (:solved | :revealed)}
+    />
+  } else {
+    <Solo madame={madame} offerings={offerings} help={help}/>
+  }
 }
 
-view Solo() {
-  live help = show.round.act.help
-
+view Solo(madame: Performer, offerings: [Prop], help: Help) {
   <Spotlight/>
-  <Juggler
-    artist={:madame}
-    performer={show.madame}
-    offerings={show.round.offerings}
-    has_trails={@help != :bare}
-  />
-  if @help == :called { <Call performer={show.madame}/> }
+  <Juggler artist={:madame} performer={madame} offerings={offerings} has_trails={help != :bare}/>
+  if help == :called { <Call performer={madame}/> }
 }
 
-view Duet(wilf: Performer) {
-  live is_secret = not show.round.is_over()
-
+view Duet(madame: Performer, wilf: Performer, offerings: [Prop], help: Help, is_secret: Bool) {
   <g transform="translate(-158 0)">
     <Spotlight/>
     <Juggler
       artist={:madame}
-      performer={show.madame}
-      offerings={show.round.offerings}
-      has_trails={not @is_secret or show.round.act.help != :bare}
+      performer={madame}
+      offerings={offerings}
+      has_trails={not is_secret or help != :bare}
     />
-    <Placard artist={:madame} performer={show.madame} is_secret={@is_secret}/>
+    <Placard artist={:madame} performer={madame} is_secret={is_secret}/>
   </g>
   <g transform="translate(158 0)">
-    <Understudy performer={wilf} offerings={show.round.offerings}/>
+    <Understudy performer={wilf} offerings={offerings}/>
   </g>
 }
 

@@ -1,5 +1,6 @@
 // The clock that everything on the stage moves by.
 import ./band
+import ./lobby
 import ./rehearsal
 import ./show
 
@@ -8,7 +9,11 @@ pub var is_paused = Window.matches_media("(prefers-reduced-motion: reduce)")
 pub var is_slow = false
 
 live beat_ms = if @is_slow { 1100.0 } else { 600.0 }
-live is_curtain_up = rehearsal.is_open or show.round.phase != :recalling
+
+live is_curtain_up = match lobby.attraction {
+  :acts => show.round.phase != :recalling
+  :rehearsal => true
+}
 
 // A hidden tab gets no frames, and the show shouldn't go on without its audience.
 const longest_frame_ms = 250.0
@@ -25,7 +30,11 @@ task keep_time {
     now = await Window.next_frame()
     beats = min(now - last_frame, longest_frame_ms) / @beat_ms
     last_frame = now
-    outcomes = if rehearsal.is_open { rehearsal.advance(beats) } else { show.advance(beats) }
+    outcomes = match lobby.attraction {
+      :acts => show.advance(beats)
+      :rehearsal => rehearsal.advance(beats)
+    }
+
     for outcome in outcomes { band.accompany(outcome) }
   }
 }

@@ -1,8 +1,10 @@
 // The card that judges the answer, while Wilf performs it.
 import ./actions { Actions }
-import ./critic
+import ./critic { Notice }
 import ./gazette { Gazette }
 import ./loops { spelled }
+import ./pattern { Row }
+import ./performer { Performer }
 import ./roses { RoseRow }
 import ./show
 import ./timeline { Timeline }
@@ -12,23 +14,29 @@ pub view Verdict() {
   live original = show.round.pattern.throws
   live notice = critic.review(@answer, @original, show.round.offerings)
 
-  <p class="lead headline" tabindex="-1" autofocus>{@notice.headline}</p>
-  <p class="aside story">{@notice.story}</p>
-  if show.wilf is some(wilf) {
-    <figure>
-      <Timeline performer={wilf}/>
-      <figcaption>"Each arc ends on the beat where that throw lands."</figcaption>
-    </figure>
-  }
+  <Review notice={@notice} wilf={show.wilf}/>
   match show.round.phase {
     :missed => <p class="aside hint">{critic.closeness(@answer, @original)}</p>
-    :revealed => <p class="aside hint">
-      "She threw {spelled(@original)}. You called {spelled(@answer)}."
-    </p>
+    :revealed => <Revelation answer={@answer} original={@original}/>
     else => {}
   }
   if show.round.phase != :revealed { <Prize/> }
   if show.round.is_over() { <WaysOn/> } else { <WaysBack/> }
+}
+
+pub view Review(notice: Notice, wilf: Performer?) {
+  <p class="lead headline" tabindex="-1" autofocus>{notice.headline}</p>
+  <p class="aside story">{notice.story}</p>
+  if wilf is some(performer) {
+    <figure>
+      <Timeline performer={performer}/>
+      <figcaption>"Each arc ends on the beat where that throw lands."</figcaption>
+    </figure>
+  }
+}
+
+pub view Revelation(answer: Row, original: Row) {
+  <p class="aside hint">"She threw {spelled(original)}. You called {spelled(answer)}."</p>
 }
 
 view Prize() {
