@@ -39,5 +39,8 @@ figcaption { margin-top: 0.3rem; color: #66504a; font-size: 0.8rem; text-align: 
 .headline { color: var(--velvet); font-size: 2.1rem; font-style: italic; line-height: 1.1; outline: none }
 .aside { color: #66504a; text-align: center; text-wrap: balance }
 
+.steps { display: grid; gap: 0.6rem; margin: 0; padding-left: 1.4rem }
+.steps li::marker { color: var(--velvet); font-weight: 700 }
+
 .actions { display: flex; flex-wrap: wrap; gap: 0.5rem; margin: auto 0 0; padding: 0; border: 0 }
 .actions button { flex: 1 1 auto; min-height: 2.9rem; font-size: 1rem; transition: opacity 0.2s }

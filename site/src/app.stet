@@ -9,6 +9,8 @@ import ./rehearsal_card { RehearsalCard }
 import ./show
 import ./stage { Stage }
 import ./tempo
+import ./tour_card { TourCard }
+import ./touring
 import ./winnings
 
 // Roses are saved only by an award, and only sending Wilf on can make one.
@@ -16,7 +18,7 @@ claim never uses Storage.set except [winnings.award]
 claim never uses Storage.set except [show.submit]
 
 // Apart from the switch, only a press that asks to see some juggling can end a pause.
-claim never uses tempo.resume except [show.watch, show.submit, rehearsal.let_him_juggle]
+claim never uses tempo.resume except [show.watch, show.submit, rehearsal.let_him_juggle, touring.take_look, touring.submit]
 claim never uses tempo.toggle_pause except [Controls]
 
 view Page() {
@@ -32,6 +34,7 @@ view Page() {
         match lobby.attraction {
           :acts => <Playbill/>
           :rehearsal => <RehearsalCard/>
+          :tour => <TourCard/>
         }
       </section>
     </tabs.Panel>

@@ -1,5 +1,6 @@
 // The row of arcs that the player sets. Each is drawn under one of the browser's own sliders, which
 // takes care of dragging, touch and the arrow keys.
+import icons { Icon }
 import ./pattern { Height, Row, max_height }
 
 pub data Setting { beat: Size, height: Height }
@@ -42,6 +43,18 @@ pub view Arcs(row: Row, on.set: Setting, takes_focus: Bool = false) {
   </div>
 }
 
+pub view RemoveThrow(row: Row, on.remove) {
+  <button type="button" class="icon" aria-label="Remove a throw" disabled={row.size == 1} on.click={on.remove()}>
+    <Icon name={icons.minus}/>
+  </button>
+}
+
+pub view AddThrow(row: Row, longest: Size, on.add) {
+  <button type="button" class="icon" aria-label="Add a throw" disabled={row.size == longest} on.click={on.add()}>
+    <Icon name={icons.plus}/>
+  </button>
+}
+
 // The row's average, exactly, such as "3" or "3⅓".
 pub fn average(row: Row) -> Text {
   whole = row.sum() / row.size
@@ -63,6 +76,8 @@ fn fraction(numerator: Int, denominator: Int) -> Text {
     (2, 5) => "⅖"
     (3, 5) => "⅗"
     (4, 5) => "⅘"
+    (1, 6) => "⅙"
+    (5, 6) => "⅚"
     else => " {numerator}/{denominator}"
   }
 }
@@ -75,3 +90,5 @@ expect average([4, 4, 3]) == "3⅔"
   and average([4, 4, 4, 3]) == "3¾"
 
 expect [1, 2, 4].map(height => average([height, 0, 0, 0, 0])) == ["⅕", "⅖", "⅘"]
+expect average([4, 3, 3, 3, 3, 3]) == "3⅙" and average([2, 3, 3, 3, 3, 3]) == "2⅚"
+expect average([5, 3, 3, 3, 3, 3, 3]) == "3 2/7"

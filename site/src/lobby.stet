@@ -1,6 +1,6 @@
 // Which part of the program the player's ticket is for. The others wait as they were left.
 
-pub type Attraction = acts | rehearsal
+pub type Attraction = acts | rehearsal | tour
 
 pub var attraction = Attraction.acts
 

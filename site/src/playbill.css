@@ -2,9 +2,6 @@
 .offerings svg { width: 4rem; min-width: 0; border-radius: 50%; background: var(--backdrop) }
 .offerings figcaption { margin-top: 0.6rem; color: inherit; font: italic 1.1rem/1.3 var(--font-heading); text-wrap: balance }
 
-.steps { display: grid; gap: 0.6rem; margin: 0; padding-left: 1.4rem }
-.steps li::marker { color: var(--velvet); font-weight: 700 }
-
 .key { display: grid; grid-template-columns: auto auto; justify-content: center; gap: 0.35rem 0.7rem; margin: 0.3rem 0 }
 .key dt { display: flex; justify-content: end; gap: 0.2rem; margin: 0 }
 .key dd { margin: 0 }

@@ -74,6 +74,7 @@ pub fn choose_ticket(tab: BrowserTab, place: Int) {
 }
 
 pub const rehearsal_ticket = 9
+pub const tour_ticket = 10
 
 // Tickets that take in every act three times, in shuffled orders, and the last time by way of
 // Rehearsal.

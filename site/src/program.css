@@ -30,6 +30,7 @@
 .program :global(.rose-row .missing path) { fill: none; stroke: currentColor; stroke-width: 2.5 }
 
 .ticket-name { font: 700 0.95rem var(--font-heading) }
+.record { min-width: 1.5rem; border-radius: 1rem; background: var(--gold); color: var(--ink); font-size: 0.8rem; font-weight: 700; line-height: 1.3; text-align: center }
 
 @media (max-width: 64rem) {
   .word { font-size: 0 }

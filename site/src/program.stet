@@ -1,24 +1,28 @@
-// The row of tickets: one for each act, with the roses that it has won, and one for the rehearsal.
+// The row of tickets: one for each act, with the roses that it has won, one for the rehearsal,
+// and one for the Tour.
 import icons { Icon }
 import widgets/tabs
 import ./acts { Act }
 import ./lobby
 import ./roses { RoseRow }
 import ./show
+import ./touring
 import ./winnings
 
-type Ticket = act(Act) | rehearsal
+type Ticket = act(Act) | rehearsal | tour
 
-const tickets: List<Ticket> = Act.all.map(act => Ticket.act(act)) + [Ticket.rehearsal]
+const tickets: List<Ticket> = Act.all.map(act => Ticket.act(act)) + [Ticket.rehearsal, Ticket.tour]
 
 live chosen: Ticket = match lobby.attraction {
   :acts => :act(show.round.act)
   :rehearsal => :rehearsal
+  :tour => :tour
 }
 
 fn admit(ticket: Ticket) {
   match ticket {
     :rehearsal => lobby.enter(:rehearsal)
+    :tour => lobby.enter(:tour)
     :act(act) => {
       lobby.enter(:acts)
       show.go_to(act)
@@ -36,12 +40,21 @@ pub view Program() {
     on.select={admit(value)}
   >
     view label(ticket) {
-      if ticket is :act(act) {
-        <span class="ticket-name"><span class="word">"Act "</span>{act.numeral}</span>
-        <RoseRow count={winnings.bouquet.roses_for(act)}/>
-      } else {
-        <Icon name={icons.drama}/>
-        <span class="ticket-name word">"Rehearsal"</span>
+      match ticket {
+        :act(act) => {
+          <span class="ticket-name"><span class="word">"Act "</span>{act.numeral}</span>
+          <RoseRow count={winnings.bouquet.roses_for(act)}/>
+        }
+        :rehearsal => {
+          <Icon name={icons.drama}/>
+          <span class="ticket-name word">"Rehearsal"</span>
+        }
+        :tour => {
+          <span class="ticket-name">"Tour"</span>
+          <span class="record" role="img" aria-label="most towns won: {touring.most_towns_won}">
+            {touring.most_towns_won}
+          </span>
+        }
       }
     }
   </tabs.Tabs>

@@ -62,9 +62,9 @@ test "a player with only a keyboard can go to rehearsal and come back to their a
   _ = player.study(tab, 3)
   player.set_arcs(tab, [6, 1, 2])
   tab.focus(css("[role=tab][aria-selected=true]"))
-  tab.press("end")
+  for key in ["end", "left"] { tab.press(key) }
   expect tab.texts(css("h2")) == ["Try It on Wilf"]
-  for _ in 0..2 { tab.press("right") }
+  for _ in 0..3 { tab.press("right") }
   expect tab.texts(css(".knob")) == ["6", "1", "2"]
 }
 

@@ -3,13 +3,15 @@ import ./actions { Actions, settling }
 import ./arcs { Arcs, Setting }
 import ./pattern { Height, Row }
 
-pub view Recall(answer: Row, objects: Height, peek_label: Str, on.set: Setting, on.peek, on.send) {
+// There's no peek without a label for it. The children go just above the arcs.
+pub view Recall(answer: Row, objects: Height, peek_label: Str?, on.set: Setting, on.peek, on.send, children: view()) {
   live card = settling()
 
   <form class.settling={not @card.is_settled} on.submit={on.send()}>
     <p class="aside">
       "Drag each arc to its height, or type the numbers. Start anywhere in the loop."
     </p>
+    children()
     <Arcs row={answer} takes_focus={true} on.set={on.set(value)}/>
     <p class="aside average">
       "Your throws average " <b>{arcs.average(answer)}</b>
@@ -20,7 +22,7 @@ pub view Recall(answer: Row, objects: Height, peek_label: Str, on.set: Setting, 
       }
     </p>
     <Actions>
-      <button type="button" on.click={on.peek()}>{peek_label}</button>
+      if peek_label is some(label) { <button type="button" on.click={on.peek()}>{label}</button> }
       <button class="primary">"Send Wilf on"</button>
     </Actions>
   </form>

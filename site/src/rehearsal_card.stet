@@ -1,7 +1,6 @@
 // The card on which the player makes up patterns for Wilf.
-import icons { Icon }
 import ./actions { Actions }
-import ./arcs { Arcs }
+import ./arcs { AddThrow, Arcs, RemoveThrow }
 import ./pattern { Row }
 import ./props { Prop }
 import ./rehearsal
@@ -20,26 +19,12 @@ const tricks = [
 
 pub view RehearsalCard() {
   <header>
-    <button
-      class="icon"
-      aria-label="Remove a throw"
-      disabled={rehearsal.row.size == 1}
-      on.click={rehearsal.remove_throw()}
-    >
-      <Icon name={icons.minus}/>
-    </button>
+    <RemoveThrow row={rehearsal.row} on.remove={rehearsal.remove_throw()}/>
     <hgroup>
       <p class="kicker">"Rehearsal · a loop of {rehearsal.row.size}"</p>
       <h2>"Try It on Wilf"</h2>
     </hgroup>
-    <button
-      class="icon"
-      aria-label="Add a throw"
-      disabled={rehearsal.row.size == rehearsal.longest_row}
-      on.click={rehearsal.add_throw()}
-    >
-      <Icon name={icons.plus}/>
-    </button>
+    <AddThrow row={rehearsal.row} longest={rehearsal.longest_row} on.add={rehearsal.add_throw()}/>
   </header>
   <Arcs row={rehearsal.row} on.set={rehearsal.set_throw(value.beat, value.height)}/>
   <div class="tricks" role="group" aria-label="Well-known tricks">

@@ -10,11 +10,13 @@ import ./round { Phase }
 import ./scenery { Audience, Backdrop, Curtain, HeightLines, Proscenium, Spotlight }
 import ./show
 import ./tempo
+import ./touring
 
 pub view Stage() {
   live phase: Phase? = match lobby.attraction {
     :acts => show.round.phase
     :rehearsal => none
+    :tour => touring.phase
   }
 
   <Theater is_curtain_down={@phase == :recalling} is_cheering={@phase == :solved}>
@@ -31,6 +33,7 @@ pub view Stage() {
         if @phase == :solved { <ThrownRoses count={show.round.prize}/> }
       }
       :rehearsal => <Understudy performer={rehearsal.wilf} offerings={Prop.all}/>
+      :tour => <Cast phase={touring.phase} help={touring.tour.town.leg.help} offerings={touring.tour.offerings} madame={touring.madame} wilf={touring.wilf}/>
     }
   </Theater>
 }

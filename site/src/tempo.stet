@@ -3,6 +3,7 @@ import ./band
 import ./lobby
 import ./rehearsal
 import ./show
+import ./touring
 
 // Someone who has asked for less motion sees none until they start it.
 pub var is_paused = Window.matches_media("(prefers-reduced-motion: reduce)")
@@ -13,6 +14,7 @@ live beat_ms = if @is_slow { 1100.0 } else { 600.0 }
 live is_curtain_up = match lobby.attraction {
   :acts => show.round.phase != :recalling
   :rehearsal => true
+  :tour => touring.phase != :recalling
 }
 
 // A hidden tab gets no frames, and the show shouldn't go on without its audience.
@@ -33,6 +35,7 @@ task keep_time {
     outcomes = match lobby.attraction {
       :acts => show.advance(beats)
       :rehearsal => rehearsal.advance(beats)
+      :tour => touring.advance(beats)
     }
 
     for outcome in outcomes { band.accompany(outcome) }

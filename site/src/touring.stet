@@ -1,0 +1,105 @@
+// The state of the Tour: the tour that's being played, and who is on stage in this window.
+import random { Rng }
+import ./band
+import ./pattern { Height, Row }
+import ./performance { Outcome }
+import ./performer { Performer, beside, warming_up }
+import ./round { Phase }
+import ./tempo
+import ./tour { Tour, beats_in_a_look }
+
+pub var tour = fresh_tour()
+pub var most_towns_won = 0
+
+var is_looking = false
+pub var madame = madame_for(@tour)
+pub var wilf = wilf_for(@tour)
+
+// A miss in a town tells her pattern, as giving up does in an act.
+pub live phase: Phase = match @tour.progress {
+  :ready => :ready
+  :begun => if @is_looking { :watching } else { :recalling }
+  :won => :solved
+  :missed => :revealed
+}
+
+// In a look and at a verdict, she juggles the pattern that the answer is judged against.
+tested claim if @phase is :watching | :revealed { @madame.performance.throws == @tour.pattern.throws }
+tested claim if @phase == :ready { @madame.performance.throws == [@tour.pattern.objects] }
+tested claim @madame.trouble is none and @madame.performance.objects.size == @tour.pattern.objects
+
+// Wilf is on just at a verdict, and juggles the answer as it was given, with her objects.
+tested claim if @wilf is some(wilf) {
+  @tour.has_verdict()
+    and wilf.performance.throws == @tour.answer
+    and wilf.performance.objects.size == @tour.pattern.objects
+} else {
+  not @tour.has_verdict()
+}
+
+// How much of a look has gone, from 0 to 1.
+pub live time_used = max(@madame.time, 0.0) / F64(beats_in_a_look)
+
+fn fresh_rng() -> Rng { random.new(Random.below(1 << 48)) }
+
+fn fresh_tour() -> Tour {
+  var rng = fresh_rng()
+  Tour(edit rng)
+}
+
+// Before the verdict, only `take_look` gives her the pattern.
+fn madame_for(played: Tour) -> Performer {
+  if played.has_verdict() { beside(played.answer, played.pattern) } else { warming_up(played.pattern.objects) }
+}
+
+fn wilf_for(played: Tour) -> Performer? {
+  if played.has_verdict() { Performer(played.answer, played.pattern.objects) } else { none }
+}
+
+fn reset_stage() {
+  @is_looking = false
+  @madame = madame_for(@tour)
+  @wilf = wilf_for(@tour)
+}
+
+pub fn take_look() {
+  if not @tour.take_look() { return }
+  @is_looking = true
+  @madame = Performer(@tour.pattern.throws, @tour.pattern.objects)
+  tempo.resume()
+}
+
+pub fn drop_curtain() { @is_looking = false }
+
+fn set_answer(answer: Row) { @tour.set_answer(answer) }
+
+pub fn set_throw(beat: Size, height: Height) {
+  var answer = @tour.answer
+  answer[beat] = height
+  set_answer(answer)
+}
+
+pub fn add_throw() { set_answer(@tour.answer + [@tour.pattern.objects]) }
+pub fn remove_throw() { set_answer(@tour.answer[..@tour.answer.size - 1]) }
+
+pub fn submit() {
+  @tour.submit()
+  @most_towns_won = max(@most_towns_won, @tour.towns_won())
+  if @tour.progress == :won { band.fanfare() }
+  reset_stage()
+  tempo.resume()
+}
+
+// Goes on from a verdict: to another round, or to a new tour if this one is over.
+pub fn play_on() {
+  var rng = fresh_rng()
+  if @tour.is_over() { @tour = Tour(edit rng) } else { @tour.play_on(edit rng) }
+  reset_stage()
+}
+
+// Returns what became of Wilf's beats if he's on stage, and otherwise of hers.
+pub fn advance(beats: F64) -> List<Outcome> {
+  hers = @madame.advance(beats)
+  if @is_looking and @time_used >= 1.0 { drop_curtain() }
+  if edit @wilf is some(wilf) { wilf.advance(beats) } else { hers }
+}
