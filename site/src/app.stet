@@ -11,11 +11,13 @@ import ./stage { Stage }
 import ./tempo
 import ./tour_card { TourCard }
 import ./touring
+import ./trunk
 import ./winnings
 
-// Roses are saved only by an award, and only sending Wilf on can make one.
-claim never uses Storage.set except [winnings.award]
-claim never uses Storage.set except [show.submit]
+// Roses are saved only by an award, and only sending Wilf on can make one. The Tour's save
+// keeps to its own keys.
+claim never uses Storage.set except [winnings.award, trunk.save]
+claim never uses Storage.set except [show.submit, trunk.save]
 
 // Apart from the switch, only a press that asks to see some juggling can end a pause.
 claim never uses tempo.resume except [show.watch, show.submit, rehearsal.let_him_juggle, touring.take_look, touring.submit]

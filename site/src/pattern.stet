@@ -1,5 +1,6 @@
 // Juggling patterns. A juggler makes one throw on each beat, and its height is the number of beats
 // that pass before the same object is thrown again. A row of heights repeats forever.
+import json { Json }
 import random { Rng }
 
 part proofs/pattern
@@ -67,6 +68,8 @@ pub type Pattern { pub readonly throws: Row, pub readonly objects: Height }
   claim @objects == objects_aloft(@throws)
   // The throws average exactly the number of objects.
   claim @throws.sum() == @objects * @throws.size
+
+pub Pattern is Json
 
 // The pattern in which every throw is the same.
 pub fn Pattern.plain(objects: Height, beats: Size) -> Pattern {

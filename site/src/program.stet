@@ -7,6 +7,7 @@ import ./lobby
 import ./roses { RoseRow }
 import ./show
 import ./touring
+import ./trunk
 import ./winnings
 
 type Ticket = act(Act) | rehearsal | tour
@@ -22,7 +23,10 @@ live chosen: Ticket = match lobby.attraction {
 fn admit(ticket: Ticket) {
   match ticket {
     :rehearsal => lobby.enter(:rehearsal)
-    :tour => lobby.enter(:tour)
+    :tour => {
+      lobby.enter(:tour)
+      touring.open()
+    }
     :act(act) => {
       lobby.enter(:acts)
       show.go_to(act)
@@ -51,8 +55,8 @@ pub view Program() {
         }
         :tour => {
           <span class="ticket-name">"Tour"</span>
-          <span class="record" role="img" aria-label="most towns won: {touring.most_towns_won}">
-            {touring.most_towns_won}
+          <span class="record" role="img" aria-label="most towns won: {trunk.most_towns_won}">
+            {trunk.most_towns_won}
           </span>
         }
       }

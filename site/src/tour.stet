@@ -1,5 +1,6 @@
 // One tour: the town that it has reached, the chances left, and the round that's being played
 // there.
+import json { Json }
 import random { Rng }
 import ./loops { is_same_loop, joining_point, makes_throws_of }
 import ./pattern { Height, Pattern, Row }
@@ -37,6 +38,9 @@ pub type Tour {
   claim if @progress == :missed { joining_point(@answer, @pattern.throws) is none }
   // Only a miss can take the last chance.
   claim @chances > 0 or @progress == :missed
+  // Each earlier round won a town or cost a chance. So no tour, even a damaged one, uses up a leg's
+  // loops.
+  claim Int(@town) <= @earlier.size <= most_rounds_before(@town, @chances, @progress)
   // A round keeps its pattern until its verdict, and the tour remembers it from then on.
   claim every method {
     if old @has_verdict() and @progress == :ready {
@@ -67,6 +71,14 @@ pub type Tour {
     }
   }
 
+// A saved tour is read only if it keeps the claims above, and its pattern's.
+pub Tour is Json { is_saved = true }
+
+spec fn most_rounds_before(town: Town, chances: Chances, progress: Progress) -> Int {
+  given_back = (Int(town) + Int(progress == :won)) / 3
+  Int(town) + most_chances + given_back - chances - Int(progress == :missed)
+}
+
 pub fn Tour.new(edit rng: Rng) -> Tour {
   claim result.town.number() == 1 and result.chances == 3 and result.progress == :ready
 
@@ -74,7 +86,8 @@ pub fn Tour.new(edit rng: Rng) -> Tour {
 }
 
 fn deal(town: Town, chances: Chances, take earlier: List<Row>, edit rng: Rng) -> Tour {
-  require chances > 0
+  proved require chances > 0
+  proved require Int(town) <= earlier.size <= most_rounds_before(town, chances, :ready)
   claim result.answer.size == 3 and every height in result.answer { height == town.leg.objects }
 
   pattern = town.leg.compose(earlier, edit rng)
@@ -93,6 +106,14 @@ pub fn Tour.towns_won(self) -> Int { Int(@town) + Int(@progress == :won) }
 pub fn Tour.has_verdict(self) -> Bool { @progress is :won | :missed }
 pub fn Tour.is_over(self) -> Bool { @chances == 0 or @towns_won() == Town.all.size }
 pub fn Tour.can_peek(self) -> Bool { @progress == :begun and @chances > 1 }
+
+pub fn Tour.is_same_but_for_arcs(self, other: Tour) -> Bool {
+  @is_in_round_of(other) and @progress == other.progress and @chances == other.chances
+}
+
+pub fn Tour.is_in_round_of(self, other: Tour) -> Bool {
+  @earlier == other.earlier and @pattern == other.pattern and @offerings == other.offerings
+}
 
 // Returns whether the player may watch her.
 pub fn Tour.take_look(edit self) -> Bool {

@@ -21,3 +21,4 @@ hgroup { grid-column: 1 / -1 }
 .length + :global(.arcs) { --rung: 1.85rem }
 
 .ending { margin-top: auto }
+.unsaved { font-size: 0.85rem }

@@ -9,6 +9,7 @@ import ./recall { Recall }
 import ./tour { longest_answer, most_chances }
 import ./touring
 import ./towns { Town }
+import ./trunk
 import ./verdict { Revelation, Review }
 
 pub view TourCard() {
@@ -38,6 +39,9 @@ pub view TourCard() {
     </Watching>
     :recalling => <Answer/>
     :missed | :solved | :revealed => <TownVerdict/>
+  }
+  if trunk.has_failed {
+    <p class="aside unsaved" role="alert">"The tour couldn’t be saved, so a reload may lose it."</p>
   }
 }
 

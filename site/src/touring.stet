@@ -1,5 +1,6 @@
 // The state of the Tour: the tour that's being played, and who is on stage in this window.
 import random { Rng }
+import storage
 import ./band
 import ./pattern { Height, Row }
 import ./performance { Outcome }
@@ -7,9 +8,10 @@ import ./performer { Performer, beside, warming_up }
 import ./round { Phase }
 import ./tempo
 import ./tour { Tour, beats_in_a_look }
+import ./trunk
 
-pub var tour = fresh_tour()
-pub var most_towns_won = 0
+pub var tour = trunk.saved_tour() else fresh_tour()
+live other_windows = storage.watch(trunk.tour_key, on.outside_change: _ = catch_up())
 
 var is_looking = false
 pub var madame = madame_for(@tour)
@@ -62,8 +64,26 @@ fn reset_stage() {
   @wilf = wilf_for(@tour)
 }
 
+// Takes up whatever another window has saved, and returns whether there was anything. Every move
+// starts here, and goes no further if its card turns out to be out of date.
+fn catch_up() -> Bool {
+  if not trunk.read_again() { return false }
+  latest = trunk.saved_tour() else fresh_tour()
+  is_same_scene = latest.is_in_round_of(@tour) and latest.progress == @tour.progress
+  @tour = latest
+  if not is_same_scene { reset_stage() }
+  true
+}
+
+// A first tour is saved as soon as it's shown, so that another window shows the same one.
+pub fn open() {
+  _ = catch_up()
+  if trunk.saved_tour() is none { trunk.save(@tour) }
+}
+
 pub fn take_look() {
-  if not @tour.take_look() { return }
+  if catch_up() or not @tour.take_look() { return }
+  trunk.save(@tour)
   @is_looking = true
   @madame = Performer(@tour.pattern.throws, @tour.pattern.objects)
   tempo.resume()
@@ -71,7 +91,11 @@ pub fn take_look() {
 
 pub fn drop_curtain() { @is_looking = false }
 
-fn set_answer(answer: Row) { @tour.set_answer(answer) }
+fn set_answer(answer: Row) {
+  if catch_up() { return }
+  @tour.set_answer(answer)
+  trunk.save(@tour)
+}
 
 pub fn set_throw(beat: Size, height: Height) {
   var answer = @tour.answer
@@ -83,8 +107,9 @@ pub fn add_throw() { set_answer(@tour.answer + [@tour.pattern.objects]) }
 pub fn remove_throw() { set_answer(@tour.answer[..@tour.answer.size - 1]) }
 
 pub fn submit() {
+  if catch_up() { return }
   @tour.submit()
-  @most_towns_won = max(@most_towns_won, @tour.towns_won())
+  trunk.save(@tour)
   if @tour.progress == :won { band.fanfare() }
   reset_stage()
   tempo.resume()
@@ -92,8 +117,10 @@ pub fn submit() {
 
 // Goes on from a verdict: to another round, or to a new tour if this one is over.
 pub fn play_on() {
+  if catch_up() { return }
   var rng = fresh_rng()
   if @tour.is_over() { @tour = Tour(edit rng) } else { @tour.play_on(edit rng) }
+  trunk.save(@tour)
   reset_stage()
 }
 

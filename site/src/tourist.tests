@@ -10,6 +10,21 @@ pub fn set_out() -> BrowserTab {
   tab
 }
 
+pub fn reload(tab: BrowserTab) {
+  tab.reload()
+  player.choose_ticket(tab, player.tour_ticket)
+}
+
+// A saved tour, before town 1 starts, in which she throws 5 1.
+pub const shower = `{"town":"little_fumbling","chances":3,"earlier":[],"pattern":{"throws":[5,1],"objects":3},"offerings":["shoe","turnip","teapot"],"answer":[3,3,3],"progress":"ready"}`
+
+pub fn come_back_to(saved: Str) -> BrowserTab {
+  tab = player.take_a_seat()
+  tab.store(:local, "tour", saved)
+  reload(tab)
+  tab
+}
+
 // Learns her loop by eye, length and all, in a look that has just begun.
 pub fn follow(tab: BrowserTab) -> List<Int> {
   seen = player.count_throws(tab, "madame", 14)

@@ -1,0 +1,160 @@
+import test_tabs { css, wait }
+import ./player
+import ./tourist { buttons, peek, reload, shower, standing }
+
+with test_tabs
+
+test "a reload ends a look, and keeps the round's pattern, objects and arcs" {
+  tab = tourist.set_out()
+  offered = tab.texts(css(".offerings"))
+  tab.click("Start the act")
+  throws = tourist.follow(tab)
+  reload(tab)
+  expect tab.count(css(".curtain.down")) == 1 and tab.count(css(".cast *")) == 0
+  expect standing(tab) == (1, 3, 0) and buttons(tab) == [peek, "Send Wilf on"]
+  tourist.set_arcs(tab, [5, 3, 1, 3])
+  for ticket in [4, player.rehearsal_ticket] { player.choose_ticket(tab, ticket) }
+  reload(tab)
+  expect tab.texts(css(".knob")) == ["5", "3", "1", "3"]
+  tab.click(peek)
+  expect tab.texts(css(".offerings")) == offered
+  reload(tab)
+  expect standing(tab) == (1, 2, 0)
+  tourist.answer(tab, throws)
+  expect tab.is_visible("Bravo!")
+}
+
+test "a reload at a verdict neither undoes it nor counts it again" {
+  (last_throw, expected) = each((5, (1, 3, 1)), (6, (1, 2, 0)))
+  tab = tourist.come_back_to(shower.replace("ready", "begun"))
+  tourist.answer(tab, [1, last_throw])
+  verdict = tab.texts(css(".playbill, .placard"))
+  for _ in 0..2 {
+    reload(tab)
+    expect tab.texts(css(".playbill, .placard")) == verdict and standing(tab) == expected
+  }
+}
+
+test "a damaged tour starts afresh, and leaves the roses and the ticket's number alone" {
+  set_time_limit(120s)
+  sound = shower.replace("ready", "begun").replace(`"chances":3`, `"chances":2`)
+  roses = `{"best":{"opener":3}}`
+  tab = tourist.come_back_to(sound)
+  tab.store(:local, "roses", roses)
+  tab.store(:local, "tour.record", "4")
+  expect standing(tab) == (1, 2, 4)
+  damage: List<(Text, Text)> = [
+    (sound, "null"),
+    (`"begun"}`, `"beg`),
+    (`,"progress":"begun"`, ""),
+    ("begun", "won"),
+    ("little_fumbling", "atlantis"),
+    ("little_fumbling", "much_dropping"),
+    (`"chances":2`, `"chances":4`),
+    (`"chances":2`, `"chances":0`),
+    ("[5,1]", "[4,3,2]"),
+    ("[5,1]", "[5,3]"),
+    ("[5,1]", "[3,3]"),
+    ("[5,1]", "[6,0]"),
+    ("[5,1]", "[]"),
+    ("[3,3,3]", "[]"),
+    ("[3,3,3]", "[8]"),
+    ("[3,3,3]", "[3,3,3,3,3,3,3,3]"),
+    (`,"teapot"`, ""),
+    ("[]", "[[1,5]]"),
+    ("[]", "[[4,2],[4,2,3],[4,4,1],[5,2,2],[5,3,1],[6,1,2]]"),
+  ]
+  for (was, spoiled) in damage {
+    tab.store(:local, "tour", sound.replace(was, spoiled), is_heard: false)
+    reload(tab)
+    expect (spoiled, standing(tab)) == (spoiled, (1, 3, 4))
+    expect buttons(tab) == ["Start the act"] and tab.stored(:local, "roses") == roses
+  }
+}
+
+test "a damaged number on the ticket doesn't cost the tour, or the towns that it has won" {
+  tab = tourist.come_back_to(shower.replace("[3,3,3]", "[5,1]").replace("ready", "won"))
+  tab.store(:local, "tour.record", each("13", "-1", "twelve"))
+  reload(tab)
+  expect standing(tab) == (1, 3, 1) and buttons(tab) == ["Next town"]
+}
+
+test "the tour plays on when it can't be saved, and is saved once there's room" {
+  tab = player.take_a_seat()
+  if each(false, true) { player.choose_ticket(tab, player.tour_ticket) }
+  tab.set_storage_full(true)
+  player.choose_ticket(tab, player.tour_ticket)
+  tourist.win(tab)
+  tab.click("Next town")
+  tourist.miss(tab)
+  for ticket in [1, player.tour_ticket] { player.choose_ticket(tab, ticket) }
+  expect standing(tab) == (2, 2, 1) and tab.is_visible(css(".unsaved"))
+  tab.set_storage_full(false)
+  tab.click("Play it again")
+  expect not tab.is_visible(css(".unsaved"))
+  reload(tab)
+  expect standing(tab) == (2, 2, 1)
+}
+
+test "a look or an answer that couldn't be saved isn't given again by a reload" {
+  (progress, button, is_kept) = each(
+    ("ready", "Start the act", false),
+    ("begun", peek, false),
+    ("begun", "Send Wilf on", false),
+    ("begun", "Add a throw", true),
+    ("missed", "Play it again", true),
+  )
+  tab = tourist.come_back_to(
+    shower.replace("ready", progress).replace(`"chances":3`, `"chances":2`)
+  )
+  tab.set_storage_full(true)
+  tab.click(button)
+  reload(tab)
+  expect standing(tab) == (1, if is_kept { 2 } else { 3 }, 0)
+}
+
+test "a look, an answer and a chance in one window count in the other" {
+  (first, second) = (tourist.set_out(), tourist.set_out())
+  expect first.texts(css(".playbill")) == second.texts(css(".playbill"))
+  first.click("Start the act")
+  expect buttons(second) == [peek, "Send Wilf on"]
+
+  // Her look goes on while the other window sets the arcs.
+  tourist.set_arcs(second, [7, 7])
+  wait(1s)
+  expect buttons(first) == ["I’ve got it"] and second.count(css(".cast *")) == 0
+  for button in ["I’ve got it", "Send Wilf on"] { first.click(button) }
+  for tab in [first, second] {
+    expect buttons(tab) == ["Play it again"] and standing(tab) == (1, 2, 0)
+    expect tab.has_text(css(".hint"), "You called 7 7.")
+  }
+
+  // An answer in one window ends a peek in the other.
+  second.click("Play it again")
+  throws = tourist.study(second)
+  first.click(peek)
+  expect buttons(second) == ["Send Wilf on"]
+  tourist.answer(second, throws)
+  expect first.is_visible("Bravo!") and standing(first) == (1, 1, 1)
+}
+
+test "a press that comes just after another window's only brings its card up to date" {
+  begun = shower.replace("ready", "begun").replace("[3,3,3]", "[5,1]")
+  missed = shower.replace("ready", "missed").replace(`"chances":3`, `"chances":2`)
+  replayed = missed.replace("missed", "begun").replace("[5,1]", "[4,2]").replace("[]", "[[5,1]]")
+  for (shown, button, theirs) in [
+    (Text(shower), "Start the act", begun),
+    (begun, "Send Wilf on", missed),
+    (begun, "Send Wilf on", replayed),
+    (begun, peek, missed),
+    (begun, "Add a throw", missed),
+    (missed, "Play it again", replayed),
+  ] {
+    tab = tourist.come_back_to(shown)
+    tab.store(:local, "tour", theirs, is_heard: false)
+    tab.click(button)
+    expect tab.stored(:local, "tour") == theirs
+    expect buttons(tab).last() == if theirs == missed { "Play it again" } else { "Send Wilf on" }
+    tab.close()
+  }
+}
