@@ -1,5 +1,6 @@
 import test_tabs { BrowserTab, css, open_blank_tab, wait }
 import ./player
+import ./tourist
 
 with test_tabs
 
@@ -66,6 +67,7 @@ const ends_a_pause: List<Text> = [
   "Start the act",
   "Peek (costs a rose)",
   "Peek",
+  "Peek (costs a chance)",
   "Send Wilf on",
   "Let him juggle",
 ]
@@ -168,6 +170,39 @@ test "on every card, each button ends a pause just if it's one of those that sho
   expect not buttons.is_empty()
   for button in buttons {
     pause_at(tab, card)
+    tab.click(button)
+    wait(1s)
+    expect (button, is_pause_on(tab)) == (button, not ends_a_pause.has(button))
+  }
+}
+
+test "on every card of the Tour, only a look or sending Wilf on ends a pause" {
+  set_time_limit(120s)
+  (progress, chances, is_peeking) = each(
+    ("ready", 3, false),
+    ("begun", 3, true),
+    ("begun", 3, false),
+    ("won", 3, false),
+    ("missed", 2, false),
+    ("missed", 0, false),
+  )
+  saved = tourist.shower
+    .replace("ready", progress)
+    .replace(`"chances":3`, "\"chances\":{chances}")
+    .replace("[3,3,3]", if progress == "won" { "[5,1]" } else { "[4,2]" })
+  tab = tourist.come_back_to(saved)
+  tab.set_frame_rate(2)
+  if is_peeking { tab.click(tourist.peek) }
+  wait(1s)
+
+  // The switches and the ten tickets come first.
+  buttons = buttons_on(tab)[13..]
+  expect buttons.size == tab.count(css(".playbill button"))
+  for button in buttons {
+    tab.store(:local, "tour", saved)
+    tourist.reload(tab)
+    if is_peeking { tab.click(tourist.peek) }
+    tab.click("Pause")
     tab.click(button)
     wait(1s)
     expect (button, is_pause_on(tab)) == (button, not ends_a_pause.has(button))

@@ -26,7 +26,10 @@ pub live phase: Phase = match @tour.progress {
 }
 
 // In a look and at a verdict, she juggles the pattern that the answer is judged against.
-tested claim if @phase is :watching | :revealed { @madame.performance.throws == @tour.pattern.throws }
+tested claim if @phase is :watching | :revealed {
+  @madame.performance.throws == @tour.pattern.throws
+}
+
 tested claim if @phase == :ready { @madame.performance.throws == [@tour.pattern.objects] }
 tested claim @madame.trouble is none and @madame.performance.objects.size == @tour.pattern.objects
 
@@ -51,7 +54,11 @@ fn fresh_tour() -> Tour {
 
 // Before the verdict, only `take_look` gives her the pattern.
 fn madame_for(played: Tour) -> Performer {
-  if played.has_verdict() { beside(played.answer, played.pattern) } else { warming_up(played.pattern.objects) }
+  if played.has_verdict() {
+    beside(played.answer, played.pattern)
+  } else {
+    warming_up(played.pattern.objects)
+  }
 }
 
 fn wilf_for(played: Tour) -> Performer? {
