@@ -20,7 +20,14 @@ claim never uses Storage.set except [winnings.award, trunk.save]
 claim never uses Storage.set except [show.submit, trunk.save]
 
 // Apart from the switch, only a press that asks to see some juggling can end a pause.
-claim never uses tempo.resume except [show.watch, show.submit, rehearsal.let_him_juggle, touring.take_look, touring.submit]
+claim never uses tempo.resume except [
+  show.watch,
+  show.submit,
+  rehearsal.let_him_juggle,
+  touring.take_look,
+  touring.submit,
+]
+
 claim never uses tempo.toggle_pause except [Controls]
 
 view Page() {

@@ -18,3 +18,7 @@ text { fill: var(--ink); font-weight: 800; text-anchor: middle; dominant-baselin
 .throw text { font-size: 24px }
 .throw circle { fill: none }
 .throw.lit circle { fill: var(--tint) }
+
+@media (max-width: 30rem) {
+  .throw text { font-size: 31px }
+}

@@ -70,9 +70,10 @@ view Burst(exclamation: Exclamation) {
 // The juggler's name and throws, with the current one lit.
 pub view Placard(artist: Artist, performer: Performer, is_secret: Bool = false) {
   throws = performer.performance.throws
+  half_width = 9 + 19 * max(throws.size, 5)
 
   <g class="placard placard-{artist.name}" transform="translate(0 634)">
-    <rect x="-104" width="208" height="62" rx="8"/>
+    <rect x={-half_width} width={2 * half_width} height="62" rx="8"/>
     <text class="billing" y="14">{artist.billing}</text>
     for place in 0..throws.size {
       beat = (place - performer.first_place).floor_mod(throws.size)

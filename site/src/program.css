@@ -27,7 +27,7 @@
 
 /* An unwon rose is outlined in the color of its ticket's name, so it shows on dark and on cream. */
 .program :global(.rose-row .missing) { opacity: 0.7; filter: none }
-.program :global(.rose-row .missing path) { fill: none; stroke: currentColor; stroke-width: 2.5 }
+.program :global(.rose-row .missing path) { fill: none; stroke: currentColor; stroke-width: 1px; vector-effect: non-scaling-stroke }
 
 .ticket-name { font: 700 0.95rem var(--font-heading) }
 .record { min-width: 1.5rem; border-radius: 1rem; background: var(--gold); color: var(--ink); font-size: 0.8rem; font-weight: 700; line-height: 1.3; text-align: center }
@@ -39,4 +39,10 @@
 @media (max-width: 52rem) {
   .program { gap: 0.2rem }
   .program :global([role="tab"]) { --roses-width: 1.8rem; flex: 1 1 0; flex-flow: column; padding: 0 }
+}
+
+/* Ten tickets don't fit across a phone. */
+@media (max-width: 30rem) {
+  .program { display: grid; grid-template-columns: repeat(5, minmax(0, 1fr)) }
+  .program :global([role="tab"]) { --roses-width: 2.7rem }
 }

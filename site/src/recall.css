@@ -4,4 +4,4 @@ form { display: contents }
 .settling { pointer-events: none }
 
 .average { font-size: 0.95rem }
-.average b { color: var(--ink) }
+.average b { color: var(--ink); white-space: nowrap }

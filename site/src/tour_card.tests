@@ -85,3 +85,29 @@ test "a look waits while the player visits other tickets, and so does an act's" 
   for ticket in [1, player.tour_ticket] { player.choose_ticket(tab, ticket) }
   expect tab.count(css(".cast *")) == 0 and standing(tab) == (1, 3, 0)
 }
+
+test "on a small phone, ten tickets, seven arcs and two full placards all fit" {
+  set_time_limit(120s)
+  tab = tourist.come_back_to(tourist.last_town())
+  tab.resize(340, 600)
+  for button in ["Start the act", "I’ve got it"] {
+    expect not tab.overflows_horizontally(css("html"))
+    tab.click(button)
+  }
+
+  tourist.set_arcs(tab, [7, 6, 5, 4, 3, 2, 1])
+  knobs = tab.bounding_boxes(css(".knob"))
+  expect knobs.all(knob => knob.width >= 24.0 and knobs.count(other => knob.overlaps(other)) == 1)
+  expect not tab.overflows_horizontally(css("html"))
+  tab.click("Send Wilf on")
+  wait(1s)
+  expect not tab.overflows_horizontally(css("html")) and tab.bounding_box(css(".stage")).y > -1.0
+  boards = tab.bounding_boxes(css(".placard rect"))
+  throws = tab.bounding_boxes(css(".placard .throw text"))
+  expect throws.size == 14 and not boards[0].overlaps(boards[1])
+  for place, throw in throws {
+    board = boards[place / 7]
+    expect board.x < throw.x and throw.x + throw.width < board.x + board.width
+    expect throw.height >= 12.0
+  }
+}
