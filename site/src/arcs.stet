@@ -44,13 +44,25 @@ pub view Arcs(row: Row, on.set: Setting, takes_focus: Bool = false) {
 }
 
 pub view RemoveThrow(row: Row, on.remove) {
-  <button type="button" class="icon" aria-label="Remove a throw" disabled={row.size == 1} on.click={on.remove()}>
+  <button
+    type="button"
+    class="icon"
+    aria-label="Remove a throw"
+    disabled={row.size == 1}
+    on.click={on.remove()}
+  >
     <Icon name={icons.minus}/>
   </button>
 }
 
 pub view AddThrow(row: Row, longest: Size, on.add) {
-  <button type="button" class="icon" aria-label="Add a throw" disabled={row.size == longest} on.click={on.add()}>
+  <button
+    type="button"
+    class="icon"
+    aria-label="Add a throw"
+    disabled={row.size == longest}
+    on.click={on.add()}
+  >
     <Icon name={icons.plus}/>
   </button>
 }

@@ -1,6 +1,8 @@
 // Comparing two rows as loops, which have no beginning.
 import ./pattern { Row, height_on }
 
+part proofs/loops
+
 // The same loop, begun `start` beats later.
 pub fn turned(row: Row, start: Size) -> Row {
   require start < row.size
@@ -59,7 +61,12 @@ pub fn joining_point(answer: Row, original: Row) -> Size? {
   // After this many beats, both rows are back where they began.
   beats = answer.size * original.size
   for start in 0..original.size {
+    invariant every earlier in 0..start { not keeps_step(answer, original, earlier) }
+    invariant every earlier in 0..start { answer != original[earlier..] + original[..earlier] }
+
+    proof one_turn_keeps_step(answer, original, start)
     if every beat in 0..beats { height_on(answer, beat) == height_on(original, start + beat) } {
+      proof a_full_cycle_keeps_step(answer, original, start)
       return start
     }
   }

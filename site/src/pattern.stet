@@ -43,6 +43,21 @@ pub spec fn objects_aloft(row: Row) -> Int {
   range_list(0, row.size).sum(beat => (beat + row[beat]) / row.size)
 }
 
+// The same count as code, so that a saved pattern can be tested against it as it's read.
+fn count_aloft(row: Row) -> Int {
+  claim result == objects_aloft(row)
+
+  var count = 0
+  for beat, height in row {
+    invariant 0 <= count <= max_height * beat
+    invariant count == range_list(0, beat).sum(at => (at + row[at]) / row.size)
+
+    count += (beat + height) / row.size
+  }
+
+  count
+}
+
 pub spec fn stays_within(row: Row, lowest: Height, highest: Height) -> Bool {
   every height in row { lowest <= height <= highest }
 }
@@ -65,6 +80,7 @@ spec fn has_distinct_landings(row: Row) -> Bool {
 // A row that can be juggled. Only this file can make one.
 pub type Pattern { pub readonly throws: Row, pub readonly objects: Height }
   claim has_distinct_landings(@throws)
+  claim @objects == count_aloft(@throws)
   claim @objects == objects_aloft(@throws)
   // The throws average exactly the number of objects.
   claim @throws.sum() == @objects * @throws.size

@@ -4,7 +4,15 @@ import ./arcs { Arcs, Setting }
 import ./pattern { Height, Row }
 
 // There's no peek without a label for it. The children go just above the arcs.
-pub view Recall(answer: Row, objects: Height, peek_label: Str?, on.set: Setting, on.peek, on.send, children: view()) {
+pub view Recall(
+  answer: Row,
+  objects: Height,
+  peek_label: Str?,
+  on.set: Setting,
+  on.peek,
+  on.send,
+  children: view(),
+) {
   live card = settling()
 
   <form class.settling={not @card.is_settled} on.submit={on.send()}>
@@ -22,7 +30,9 @@ pub view Recall(answer: Row, objects: Height, peek_label: Str?, on.set: Setting,
       }
     </p>
     <Actions>
-      if peek_label is some(label) { <button type="button" on.click={on.peek()}>{label}</button> }
+      if peek_label is some(label) {
+        <button type="button" on.click={on.peek()}>{label}</button>
+      }
       <button class="primary">"Send Wilf on"</button>
     </Actions>
   </form>

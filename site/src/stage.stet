@@ -33,7 +33,13 @@ pub view Stage() {
         if @phase == :solved { <ThrownRoses count={show.round.prize}/> }
       }
       :rehearsal => <Understudy performer={rehearsal.wilf} offerings={Prop.all}/>
-      :tour => <Cast phase={touring.phase} help={touring.tour.town.leg.help} offerings={touring.tour.offerings} madame={touring.madame} wilf={touring.wilf}/>
+      :tour => <Cast
+        phase={touring.phase}
+        help={touring.tour.town.leg.help}
+        offerings={touring.tour.offerings}
+        madame={touring.madame}
+        wilf={touring.wilf}
+      />
     }
   </Theater>
 }

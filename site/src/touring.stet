@@ -89,6 +89,9 @@ pub fn open() {
 }
 
 pub fn take_look() {
+  claim before Tour.take_look { catch_up returned false }
+  claim after Tour.take_look returned true { trunk.save called and tempo.resume called }
+
   if catch_up() or not @tour.take_look() { return }
   trunk.save(@tour)
   @is_looking = true
@@ -114,6 +117,9 @@ pub fn add_throw() { set_answer(@tour.answer + [@tour.pattern.objects]) }
 pub fn remove_throw() { set_answer(@tour.answer[..@tour.answer.size - 1]) }
 
 pub fn submit() {
+  claim before Tour.submit { catch_up returned false }
+  claim after Tour.submit returned _ { trunk.save called and tempo.resume called }
+
   if catch_up() { return }
   @tour.submit()
   trunk.save(@tour)

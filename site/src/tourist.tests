@@ -21,7 +21,9 @@ pub const shower = `{"town":"little_fumbling","chances":3,"earlier":[],"pattern"
 // The last town, with two chances and a loop of seven.
 pub fn last_town() -> Text {
   earlier = List.filled(11, "[4,2]").join(",")
-  `{"town":"great_ovation","chances":2,"earlier":[` + earlier + `],"pattern":{"throws":[7,7,7,7,7,0,0],"objects":5},"offerings":["shoe","teeth","clock","duck","umbrella"],"answer":[5,5,5],"progress":"ready"}`
+  `{"town":"great_ovation","chances":2,"earlier":[`
+    + earlier
+    + `],"pattern":{"throws":[7,7,7,7,7,0,0],"objects":5},"offerings":["shoe","teeth","clock","duck","umbrella"],"answer":[5,5,5],"progress":"ready"}`
 }
 
 pub fn come_back_to(saved: Str) -> BrowserTab {
