@@ -61,6 +61,7 @@ pub fn joining_point(answer: Row, original: Row) -> Size? {
   // After this many beats, both rows are back where they began.
   beats = answer.size * original.size
   for start in 0..original.size {
+    // No earlier start fits, by either way of comparing.
     invariant every earlier in 0..start { not keeps_step(answer, original, earlier) }
     invariant every earlier in 0..start { answer != original[earlier..] + original[..earlier] }
 

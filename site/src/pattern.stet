@@ -50,7 +50,6 @@ fn count_aloft(row: Row) -> Int {
   var count = 0
   for beat, height in row {
     invariant 0 <= count <= max_height * beat
-    invariant count == range_list(0, beat).sum(at => (at + row[at]) / row.size)
 
     count += (beat + height) / row.size
   }

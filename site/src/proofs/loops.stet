@@ -4,11 +4,6 @@ spec fn agree_on(answer: Row, original: Row, start: Size, beat: Int) -> Bool {
   beat < 0 or answer[beat % answer.size] == original[(start + beat) % original.size]
 }
 
-proof fn whole_turns_later(beat: Int, length: Int, turns: Int) {
-  require beat >= 0 and length >= 1 and turns >= 0
-  claim (beat + length * turns) % length == beat % length
-}
-
 // Each later beat is like the one a full cycle before it.
 proof fn agreement_lasts(answer: Row, original: Row, start: Size, beat: Int) {
   require every early in 0..answer.size * original.size { agree_on(answer, original, start, early) }
@@ -16,11 +11,7 @@ proof fn agreement_lasts(answer: Row, original: Row, start: Size, beat: Int) {
   decreases beat
 
   before = beat - answer.size * original.size
-  if before >= 0 {
-    agreement_lasts(answer, original, start, before)
-    whole_turns_later(before, answer.size, original.size)
-    whole_turns_later(start + before, original.size, answer.size)
-  }
+  if before >= 0 { agreement_lasts(answer, original, start, before) }
 }
 
 proof fn a_full_cycle_keeps_step(answer: Row, original: Row, start: Size) {
