@@ -1,3 +1,4 @@
+import random
 import test_tabs { css, wait }
 import ./player
 import ./tourist { buttons, peek, reload, shower, standing }
@@ -157,4 +158,34 @@ test "a press that comes just after another window's only brings its card up to 
     expect buttons(tab).last() == if theirs == missed { "Play it again" } else { "Send Wilf on" }
     tab.close()
   }
+}
+
+test "however two windows take turns and reload, each look after the first and each miss costs a chance" {
+  set_time_limit(120s)
+  tabs = [tourist.set_out(), tourist.set_out()]
+  for tab in tabs { tab.set_frame_rate(2) }
+  var rng = random.new(1), chances = 3, is_seen = false, is_answered = false, tours = 1
+  for _ in 0..100 {
+    tab = tabs[rng.below(2)]
+    if rng.chance(0.15) { reload(tab) }
+    button = rng.choice(buttons(tab)) else panic("the card has no button")
+    tab.click(button)
+    if button == "Start the act" or button == peek {
+      expect not is_answered and tab.is_visible("I’ve got it")
+      if is_seen { chances -= 1 }
+      is_seen = true
+    } else if button == "Send Wilf on" {
+      expect not is_answered
+      chances -= 1
+      is_answered = true
+    } else if button != "I’ve got it" {
+      expect is_answered and (button == "New tour") == (chances == 0)
+      if chances == 0 { (chances, tours) = (3, tours + 1) }
+      (is_seen, is_answered) = (false, false)
+    }
+
+    for window in tabs { expect standing(window) == (1, chances, 0) }
+  }
+
+  expect tours > 3
 }
