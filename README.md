@@ -35,13 +35,14 @@ throw peaks on the line that has its number. A 0 is an empty hand.
   out her throws at first, then only leaves trails, and in two acts gives no help at all.
 - Act I has just two loops, so its encores take them in turn. It's the lesson, and she calls them out
   anyway.
+- A ticket's unwon roses are drawn in outline. On a phone, the tickets take two rows.
 - In **Rehearsal**, Wilf tries any row of up to five throws.
 - Pause, slow motion and the band, which plays a note for each height, cost nothing.
 - Pause leaves the stage in view. It's how a learner studies a throw. Nothing on a paused stage
   moves: the roses and the audience wait too, and the curtain goes up or down without sliding.
 - The page opens paused for someone who has asked for less motion. A pause ends on five presses, and
   on nothing else: **Pause** itself, **Start the act**, a peek, **Send Wilf on**, and **Let him
-  juggle**, which Rehearsal has just while the page is paused. A reload opens the page afresh.
+  juggle**, which Rehearsal has just while the page is paused. A reload doesn't keep a pause.
 - If you change the row in Rehearsal while paused, the arcs, placard, chart and verdict show it at
   once, and Wilf starts it from its beginning when the pause ends.
 
@@ -108,15 +109,30 @@ These are proved, for every input:
   or miss costs one rose, though never the last, and nothing else costs any. A round that's solved,
   or whose answer was told, never changes again (round.stet). A later round may have the same loop.
 - Adding an act's roses keeps the better score, and changes no other act's (bouquet.stet).
+- **An answer wins a town just when, looped forever, it makes her throws from some point on,** and
+  just then is the verdict "Bravo!" (loops.stet, tour.stet, critic.stet).
+- **Every town's pattern keeps the first two rules above, and is new to its tour.** It has its town's
+  objects, lengths and heights, and isn't a shorter loop repeated. That holds for a tour that's read
+  from a save too. The shuffler checks on every call that a loop is new and isn't a repeat, and would
+  panic after 200 stale shuffles (towns.stet, tour.stet).
+- **A tour charges a chance for every look but a round's first, and takes one answer to a pattern.**
+  It allows a peek just when more than one chance is left. A miss costs a chance, only winning town
+  3, 6 or 9 gives one back, only a win moves the tour on, and one that's over never changes
+  (tour.stet). That this lasts through a reload or a second window is only tested.
+- Beside a right answer, she makes the same throw as Wilf on every beat. Beside a wrong one, she has
+  her own row (performer.stet). That they're then drawn alike is only tested.
 
 Those proofs stop at the files that have vars or views. They don't say that the page passes these
 rules the right values, or draws what they return. They're about calls that return, so they don't
 rule out a panic: indexes, ranges and `require` lines are checked at run time wherever the compiler
-can't prove them. The compiler does check that only sending Wilf on can save roses (app.stet).
+can't prove them. The compiler does check that nothing is saved but by sending Wilf on in an act, or
+by the Tour's save (app.stet), which is proved to keep to its own two keys (trunk.stet).
 
 It also checks that the call which ends a pause is made only in starting an act, peeking, sending
 Wilf on or letting him juggle, and that only the switches can toggle it (app.stet). The first three
-are proved always to make that call (show.stet). Which button does which is only tested.
+are proved always to make that call in an act (show.stet). In a town, a look or an answer is proved to
+go ahead only after a check for another window's moves, and then to try a save and make that call
+(touring.stet). Which button does which is only tested.
 
 These are only tested:
 
@@ -139,6 +155,17 @@ These are only tested:
   if the act gives help.
 - That only a right answer is awarded its roses, and saving them, also from two windows, when the
   browser has no room, and when what was saved is damaged or out of range.
+- That the towns match the Tour's table, that each of a town's lengths comes up, and that the shuffler
+  finds a fresh loop. A page test wins all twelve towns by eye.
+- That making her throws comes to the same as writing her loop once or several whole times. That's
+  tried for three loops, against every row of up to four throws.
+- That a look lasts 47 beats, and that the page reads the same for a loop of two as for one of three.
+- That the Tour's page shows her pattern only in a look or at a verdict, and keeps the most towns won.
+- Saving a tour: over a reload, from two windows, when the browser has no room, and when it's damaged.
+  A browser has no lock on its storage, so presses in two windows within a few milliseconds of each
+  other could both go ahead.
+- That a town can be played by keyboard, and that seven arcs and two full placards fit a phone. How
+  plain the unwon roses are was only checked in pictures.
 
 The band's notes and the words for a screen reader are tested as data, but nobody has listened to them.
 A test's browser skips CSS animations, so the tests see only that a paused stage has the class which
@@ -150,12 +177,12 @@ It's all in site/src.
 
 | Part | Files |
 |-|-|
-| The rules, with no vars or views | pattern, loops, acts, props, round, bouquet, performance, trouble, critic |
+| The rules, with no vars or views | pattern, loops, acts, props, round, towns, tour, bouquet, performance, trouble, critic |
 | Movement, also with none | performer, motion, exclamations |
-| The lemmas behind the longer proofs | proofs/pattern, proofs/offerings, proofs/performance |
-| The state | show, rehearsal, tempo, winnings, band |
+| The lemmas behind the longer proofs | proofs/pattern, proofs/loops, proofs/offerings, proofs/performance |
+| The state | lobby, show, rehearsal, touring, tempo, winnings, trunk, band |
 | The stage | stage, scenery, juggler, figures, prop_art, roses |
-| The cards and controls | app, program, controls, playbill, recall, verdict, rehearsal_card, arcs, timeline, actions, gazette |
+| The cards and controls | app, program, controls, playbill, recall, verdict, rehearsal_card, tour_card, arcs, timeline, actions, gazette |
 
 A pattern begins as level throws, such as 3 3 3, and is shuffled by having pairs of throws trade
 landings. Each trade keeps both of a pattern's rules, so an impossible one is never made.
