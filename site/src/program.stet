@@ -54,10 +54,9 @@ pub view Program() {
           <span class="ticket-name word">"Rehearsal"</span>
         }
         :tour => {
-          <span class="ticket-name">"Tour"</span>
-          <span class="record" role="img" aria-label="most towns won: {trunk.most_towns_won}">
-            {trunk.most_towns_won}
-          </span>
+          <span class="ticket-name">"Tour "</span>
+          <span class="record">{trunk.most_towns_won}</span>
+          <span class="sr-only">" (the most towns won)"</span>
         }
       }
     }
