@@ -31,7 +31,7 @@ throw peaks on the line that has its number. A 0 is an empty hand.
 - An act whose saved roses are damaged or out of range starts again with none, and the others keep
   theirs, as long as the text is still JSON. The next win sets the old text aside, under
   "roses.replaced", or under "roses.unread" if none of it could be read.
-- The eight acts can be played in any order, and an **Encore** makes up another pattern. She calls
+- The eight acts can be played in any order, and an **Encore** deals another pattern. She calls
   out her throws at first, then only leaves trails, and in two acts gives no help at all.
 - Act I has just two loops, so its encores take them in turn. It's the lesson, and she calls them out
   anyway.
@@ -67,6 +67,8 @@ The tenth ticket is twelve towns, played in order on three chances.
   chance and tells her pattern, and **Play it again** deals a fresh one in that town.
 - Winning town 3, 6 or 9 gives a chance back at its verdict, up to three. The tour ends when no
   chance is left or town 12 is won, and only then is there a **New tour**.
+- Winning town 12 has a closing line of its own, and a celebration behind the jugglers. It keeps
+  still during a pause, and someone who has asked for less motion gets just its still parts.
 - The ticket shows the most towns won in any one tour. The Tour never changes the roses or the Gazette.
 - A tour waits while you visit other tickets, even partway through a look. It survives a reload,
   which ends a look.
@@ -76,6 +78,25 @@ The tenth ticket is twelve towns, played in order on three chances.
 - If the browser can't save, the tour plays on in that window, and the card says so. If a look or an
   answer can't be saved, an older save of that round is erased, since a reload would give it again.
   That tour then lasts only as long as its window, unless a later save works.
+
+## Loops that come back
+
+A loop that you were told comes back for another go. Nothing on the page says that it's an old one.
+
+- **Tell me the answer** in an act, or a miss in a town, puts her loop on a list. One that's already
+  there keeps its place. The list belongs to the window in which you pressed, and a reload empties it.
+- When **Encore**, **Next act**, **Next town**, **Play it again** or **New tour** deals a round, it
+  brings back the oldest listed loop that it can, and takes it off the list. The others wait. If none
+  can come back, it makes up a pattern.
+- A loop suits any act or town that has its number of objects, and allows its length and heights.
+- None of those five deals the loop of the verdict on which it's pressed, even by making it up. So a
+  loop never comes straight back, and no loop is dealt twice in one tour. A loop that's passed over
+  for either reason keeps its place.
+- Choosing a ticket never draws on the list, and nor does a **Next act** that picks up a round in
+  progress. If a ticket happens to make up a listed loop, that loop stays listed, even if you win.
+- She may start anywhere in the loop, and the objects are drawn afresh. The round is shown, judged
+  and scored like any other, and a town's is saved like any other. If you leave an act before
+  starting it, its round is dropped as usual, and the loop doesn't go back on the list.
 
 ## The rules, and how they're checked
 
