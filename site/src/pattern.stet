@@ -114,6 +114,14 @@ pub fn Pattern.trade_landings(edit self, beat: Size, gap: Size, lowest: Height, 
   proof trade_keeps_rules(before, @throws, beat, gap, other)
 }
 
+// The same pattern, begun `start` beats later.
+pub fn Pattern.turned(self, start: Size) -> Pattern {
+  require start < @throws.size
+  claim result.throws == @throws[start..] + @throws[..start] and result.objects == @objects
+
+  Pattern { throws: @throws[start..] + @throws[..start], objects: @objects }
+}
+
 const trades_in_a_shuffle = 60
 
 pub fn Pattern.shuffle(edit self, lowest: Height, highest: Height, edit rng: Rng) {
