@@ -38,6 +38,15 @@ pub fn Act.beats_on_stage(self) -> Int {
   12 + 5 * @beats
 }
 
+// Whether the act could have made up this pattern.
+pub fn Act.can_deal(self, pattern: Pattern, just_seen: Row?) -> Bool {
+  pattern.objects == @objects
+    and pattern.throws.size == @beats
+    and pattern.throws.all(height => @lowest <= height <= @highest)
+    and not loops.repeats_itself(pattern.throws)
+    and not (just_seen is some(seen) and loops.is_same_loop(pattern.throws, seen))
+}
+
 pub const max_shuffles = 200
 
 // Makes up a pattern for the act. It keeps shuffling to avoid one that's a shorter loop in

@@ -1,3 +1,5 @@
+import ./prompt_book { pattern_of }
+
 // This follows the brief's words, and shares nothing with the code that makes patterns.
 fn lands_twice_on_a_beat(throws: [Height]) -> Bool {
   landings = List.filled_by(60, beat => beat + throws[beat % throws.size])
@@ -27,6 +29,28 @@ test "the second act reaches all four of its loops, from each starting point" {
 
   expect ["4 2 3", "4 4 1", "5 2 2", "5 3 1"].all(trick => seen.has(trick))
   expect seen.size == 12
+}
+
+test "a loop suits the acts that have its objects, and allow its length and heights" {
+  suited: List<(List<Int>, Text)> = [
+    ([5, 1], "I"),
+    ([4, 4, 1], "II III VI"),
+    ([6, 1, 2], "III VI"),
+    ([5, 0, 4], "VI"),
+    ([7, 1, 1], "VI"),
+    ([5, 5, 2, 0], "IV"),
+    ([7, 1, 3, 1], ""),
+    ([7, 5, 3, 1], "V"),
+    ([6, 4, 5, 1, 4], "VII"),
+    ([5, 1, 2, 3, 4], ""),
+    ([7, 7, 3, 3], "VIII"),
+  ]
+  for (throws, numerals) in suited {
+    pattern = pattern_of(throws)
+    acts = Act.all.filter(act => act.can_deal(pattern, none))
+    expect acts.map(act => Text(act.numeral)).join(" ") == numerals
+    expect not acts.any(act => act.can_deal(pattern, pattern.turned(1).throws))
+  }
 }
 
 expect Act.opener.next() == Act.waltz

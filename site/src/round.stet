@@ -41,7 +41,9 @@ pub type Round {
   }
 
 // The arcs start level, at the average height.
-pub fn Round.new(act: Act, just_seen: Row?, edit rng: Rng) -> Round {
+pub fn Round.new(act: Act, just_seen: Row?, edit rng: Rng, brought_back: Pattern? = none) -> Round {
+  require if brought_back is some(pattern) { act.can_deal(pattern, just_seen) }
+  claim if brought_back is some(pattern) { result.pattern == pattern }
   claim result.act == act and result.phase == :ready and result.prize == 3
   claim stays_within(result.pattern.throws, act.lowest, act.highest)
   claim if just_seen is some(seen) { not is_same_loop(result.pattern.throws, seen) }
@@ -52,7 +54,7 @@ pub fn Round.new(act: Act, just_seen: Row?, edit rng: Rng) -> Round {
 
   Round {
     act,
-    pattern: act.compose(just_seen, edit rng),
+    pattern: brought_back else act.compose(just_seen, edit rng),
     offerings: props.collect(act.objects, edit rng),
     answer: List.filled(act.beats, act.objects),
   }

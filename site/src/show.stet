@@ -2,14 +2,15 @@
 import random
 import ./acts { Act }
 import ./band
-import ./pattern { Height, Row }
+import ./pattern { Height, Pattern, Row }
 import ./performance { Outcome }
 import ./performer { Performer, beside, warming_up }
+import ./prompter
 import ./round { Round }
 import ./tempo
 import ./winnings
 
-pub var round = deal(winnings.bouquet.first_unwon(), none)
+pub var round = deal(winnings.bouquet.first_unwon(), none, none)
 pub var madame = warming_up(@round.act.objects)
 pub var wilf: Performer? = none
 
@@ -36,13 +37,13 @@ tested claim if @round.phase is :missed | :solved | :revealed {
 // How much of her time on stage has gone, from 0 to 1.
 pub live time_used = max(@madame.time, 0.0) / F64(@round.act.beats_on_stage())
 
-fn deal(act: Act, just_seen: Row?) -> Round {
+fn deal(act: Act, just_seen: Row?, brought_back: Pattern?) -> Round {
   var rng = random.new(Random.below(1 << 48))
-  Round(act, just_seen, edit rng)
+  Round(act, just_seen, edit rng, brought_back: brought_back)
 }
 
-fn begin(act: Act) {
-  @round = deal(act, @round.pattern.throws)
+fn begin(act: Act, brought_back: Pattern?) {
+  @round = deal(act, @round.pattern.throws, brought_back)
   @madame = warming_up(act.objects)
   @wilf = none
 }
@@ -55,16 +56,25 @@ pub fn go_to(act: Act) {
     @waiting[@round.act] = Scene { round: @round, madame: @madame, wilf: @wilf }
   }
 
-  if @waiting.swap_remove(act) is some(scene) {
-    @round = scene.round
-    @madame = scene.madame
-    @wilf = scene.wilf
-  } else {
-    begin(act)
-  }
+  if not pick_up(act) { begin(act, none) }
 }
 
-pub fn encore() { begin(@round.act) }
+// Goes on from a round that's over, to an encore or the next act. Unlike a ticket, this can bring
+// back a loop that was told.
+pub fn play_on(act: Act) {
+  if pick_up(act) { return }
+  just_seen = @round.pattern.throws
+  begin(act, prompter.bring_back(listed => act.can_deal(listed, just_seen)))
+}
+
+// Returns false if no round is waiting in that act.
+fn pick_up(act: Act) -> Bool {
+  scene = @waiting.swap_remove(act) else return false
+  @round = scene.round
+  @madame = scene.madame
+  @wilf = scene.wilf
+  true
+}
 
 pub fn watch() {
   claim tempo.resume called
@@ -93,7 +103,11 @@ pub fn submit() {
   tempo.resume()
 }
 
-pub fn give_up() { @round.give_up() }
+pub fn give_up() {
+  if @round.phase != :missed { return }
+  @round.give_up()
+  prompter.note(@round.pattern)
+}
 
 // Returns what became of Wilf's beats if he's on stage, and otherwise of hers.
 pub fn advance(beats: F64) -> List<Outcome> {

@@ -61,9 +61,9 @@ view WaysOn() {
   var is_reading = false
 
   <Actions>
-    <button on.click={show.encore()}>"Encore"</button>
+    <button on.click={show.play_on(show.round.act)}>"Encore"</button>
     if show.round.act.next() is some(next) {
-      <button class="primary" on.click={show.go_to(next)}>"Next act"</button>
+      <button class="primary" on.click={show.play_on(next)}>"Next act"</button>
     } else {
       <button class="primary" on.click={@is_reading = true}>"Read the review"</button>
     }

@@ -1,0 +1,175 @@
+import test_tabs { BrowserTab, css }
+import ./player { choose_ticket }
+import ./prompt_book { name_of }
+
+with test_tabs
+
+// The length of each act's loop, by its ticket.
+const beats = [0, 2, 3, 3, 4, 4, 3, 5, 4]
+
+fn take_a_seat(ticket: Int) -> BrowserTab {
+  tab = player.take_a_seat()
+  choose_ticket(tab, ticket)
+  tab
+}
+
+fn her_loop(tab: BrowserTab) -> Text {
+  name_of(
+    tab.texts(css(".placard-madame .throw")).map(shown => shown.to_int() else panic("it's secret"))
+  )
+}
+
+// Level arcs are never her loop.
+fn be_told(tab: BrowserTab) -> Text {
+  for button in ["Start the act", "I’ve got it", "Send Wilf on", "Tell me the answer"] {
+    tab.click(button)
+  }
+
+  her_loop(tab)
+}
+
+// Learns her loop by eye, and answers it from her third throw.
+fn win(tab: BrowserTab, act: Int) -> Text {
+  throws = player.study(tab, beats[act])
+  player.answer(tab, throws[2..] + throws[..2])
+  expect tab.is_visible("Bravo!")
+  name_of(throws)
+}
+
+// What the card says, apart from the objects that are offered.
+fn card(tab: BrowserTab) -> Text {
+  tab.texts(css(".playbill"))[0].replace(tab.texts(css(".offerings"))[0], "")
+}
+
+test "a told loop comes back at the second encore, once, and wins three roses" {
+  set_time_limit(120s)
+  tab = take_a_seat(7)
+  (usual, offered) = (card(tab), tab.texts(css(".offerings")))
+  told = be_told(tab)
+  tab.click("Encore")
+  tab.click("Start the act")
+  other = player.count_throws(tab, "madame", 5)
+
+  // This round is won after a peek, so that the ticket's third rose is the next round's.
+  for button in ["I’ve got it", "Peek (costs a rose)", "I’ve got it"] { tab.click(button) }
+  player.answer(tab, other)
+  expect name_of(other) != told and player.roses_on_ticket(tab, 7) == 2
+  tab.click("Encore")
+  expect card(tab) == usual and tab.texts(css(".offerings")) != offered
+  expect win(tab, 7) == told and player.roses_on_ticket(tab, 7) == 3
+  for _ in 0..2 {
+    tab.click("Encore")
+    expect win(tab, 7) != told
+  }
+}
+
+test "two told loops come back in the order in which they were told" {
+  tab = take_a_seat(7)
+  first = be_told(tab)
+  tab.click("Encore")
+  second = be_told(tab)
+  for told in [first, second] {
+    tab.click("Encore")
+    expect win(tab, 7) == told
+  }
+}
+
+test "a loop that gets away again comes back again, after the others" {
+  tab = take_a_seat(7)
+  var told = List<Text>()
+  for _ in 0..5 {
+    told.push(be_told(tab))
+    tab.click("Encore")
+  }
+
+  expect told[0] != told[1] and told[2..] == told[..3]
+}
+
+test "a loop that was missed but never told, or told before a reload, isn't brought back" {
+  set_time_limit(120s)
+  tab = take_a_seat(7)
+  var passed = ""
+  if each(false, true) {
+    passed = be_told(tab)
+    tab.reload()
+    choose_ticket(tab, 7)
+    _ = win(tab, 7)
+  } else {
+    throws = player.study(tab, 5)
+    for button in ["Send Wilf on", "Try again"] { tab.click(button) }
+    player.answer(tab, throws)
+    passed = her_loop(tab)
+  }
+
+  for _ in 0..2 {
+    tab.click("Encore")
+    expect win(tab, 7) != passed
+  }
+}
+
+test "neither a ticket nor picking up a round in progress takes a loop off the list" {
+  tab = take_a_seat(7)
+  told = be_told(tab)
+  for ticket in [6, 7] { choose_ticket(tab, ticket) }
+  waiting = player.study(tab, 5)
+  choose_ticket(tab, 6)
+  _ = win(tab, 6)
+  tab.click("Next act")
+  player.answer(tab, waiting)
+  expect tab.is_visible("Bravo!") and name_of(waiting) != told
+  tab.click("Encore")
+  expect win(tab, 7) == told
+}
+
+// Chooses an act's ticket until it deals that loop, and is told it. Any other loop is won.
+fn be_told_in(tab: BrowserTab, act: Int, wanted: Str) {
+  for _ in 0..30 {
+    for ticket in [8, act] { choose_ticket(tab, ticket) }
+    throws = player.study(tab, beats[act])
+    if name_of(throws) == wanted {
+      for button in ["Send Wilf on", "Tell me the answer"] { tab.click(button) }
+      return
+    }
+
+    player.answer(tab, throws)
+  }
+
+  panic("it was never dealt")
+}
+
+test "\"Next act\" brings back the older of two loops that suit it" {
+  set_time_limit(120s)
+  tab = player.take_a_seat()
+  be_told_in(tab, 2, "4 4 1")
+  be_told_in(tab, 3, "5 3 1")
+  choose_ticket(tab, 1)
+  _ = win(tab, 1)
+  tab.click("Next act")
+  expect win(tab, 2) == "4 4 1"
+  tab.click("Next act")
+  expect win(tab, 3) == "5 3 1"
+}
+
+test "a loop waits for an act that allows its heights" {
+  set_time_limit(120s)
+  tab = player.take_a_seat()
+  be_told_in(tab, 3, "6 1 2")
+  choose_ticket(tab, 1)
+  _ = win(tab, 1)
+  tab.click("Next act")
+  expect not win(tab, 2).has('6')
+  tab.click("Next act")
+  expect win(tab, 3) == "6 1 2"
+}
+
+test "a loop that's told again keeps its place, but that verdict doesn't bring it back" {
+  set_time_limit(120s)
+  tab = player.take_a_seat()
+  for told in ["4 4 1", "5 3 1", "5 2 2", "4 4 1"] { be_told_in(tab, 2, told) }
+  for (button, act, told) in [
+    ("Encore", 2, "5 3 1"), ("Next act", 3, "4 4 1"), ("Encore", 3, "5 2 2"),
+  ] {
+    tab.click(button)
+    expect win(tab, act) == told
+  }
+}
