@@ -1,6 +1,7 @@
 import test_tabs { BrowserTab, css }
 import ./player { choose_ticket }
 import ./prompt_book { name_of }
+import ./tourist { shower, standing }
 
 with test_tabs
 
@@ -172,4 +173,136 @@ test "a loop that's told again keeps its place, but that verdict doesn't bring i
     tab.click(button)
     expect win(tab, act) == told
   }
+}
+
+// Goes to a tour that's about to start town 1 with these throws. There's no reload.
+fn join_tour(tab: BrowserTab, throws: Str) {
+  tab.store(:local, "tour", shower.replace("[5,1]", throws))
+  choose_ticket(tab, player.tour_ticket)
+}
+
+fn miss_town(tab: BrowserTab) -> Text {
+  tourist.miss(tab)
+  her_loop(tab)
+}
+
+fn win_town(tab: BrowserTab) -> Text {
+  tourist.win(tab)
+  expect tab.is_visible("Bravo!")
+  her_loop(tab)
+}
+
+test "an act's loop comes back in a town, and is saved like any other" {
+  set_time_limit(120s)
+  tab = player.take_a_seat()
+  be_told_in(tab, 2, "5 3 1")
+  join_tour(tab, "[4,2]")
+  expect win_town(tab) == "4 2"
+  tab.click("Next town")
+  expect standing(tab) == (2, 3, 1)
+  if each(false, true) { tourist.reload(tab) }
+  for button in ["Start the act", "I’ve got it"] { tab.click(button) }
+  expect tab.texts(css(".knob")) == ["3", "3", "3"]
+  tourist.answer(tab, [3, 1, 5])
+  expect tab.is_visible("Bravo!") and standing(tab) == (2, 3, 2)
+}
+
+test "a town's loop comes back in an act" {
+  tab = player.take_a_seat()
+  join_tour(tab, "[4,4,1]")
+  expect miss_town(tab) == "4 4 1"
+  choose_ticket(tab, 1)
+  _ = win(tab, 1)
+  tab.click("Next act")
+  expect win(tab, 2) == "4 4 1"
+}
+
+test "\"Play it again\" brings back a loop from elsewhere" {
+  tab = take_a_seat(1)
+  told = be_told(tab)
+  join_tour(tab, "[4,4,1]")
+  tourist.miss(tab)
+  tab.click("Play it again")
+  expect win_town(tab) == told and standing(tab) == (1, 2, 1)
+}
+
+test "a tour's own misses wait for the next tour, and then come back oldest first" {
+  set_time_limit(120s)
+  tab = tourist.set_out()
+  var told = List<Text>()
+  for button in ["Play it again", "Play it again", "New tour"] {
+    told.push(miss_town(tab))
+    tab.click(button)
+  }
+
+  expect Set.of(told).size == 3 and standing(tab) == (1, 3, 0)
+  for name in told {
+    expect win_town(tab) == name
+    tab.click("Next town")
+  }
+}
+
+test "\"New tour\" passes over the loop that its verdict told, even after a visit to an act" {
+  tab = player.take_a_seat()
+  tab.store(
+    :local,
+    "tour",
+    shower.replace("[5,1]", "[4,4,1]").replace(`"chances":3`, `"chances":1`),
+  )
+  choose_ticket(tab, player.tour_ticket)
+  expect miss_town(tab) == "4 4 1"
+  choose_ticket(tab, 1)
+  newer = be_told(tab)
+  choose_ticket(tab, player.tour_ticket)
+  tab.click("New tour")
+  expect win_town(tab) == newer
+  tab.click("Next town")
+  expect win_town(tab) == "4 4 1"
+}
+
+// A saved tour in town 7, whose loop would suit act VII.
+fn seaside(throws: Str) -> Text {
+  shower
+    .replace("little_fumbling", "herring_sands")
+    .replace("[]", "[{List.filled(6, "[4,2]").join(",")}]")
+    .replace(`[5,1],"objects":3`, "{throws},\"objects\":4")
+    .replace(`"teapot"`, `"teapot","duck"`)
+}
+
+// Wins a round of act VII, and says what its encore deals.
+fn encore_in_act_seven(tab: BrowserTab) -> Text {
+  choose_ticket(tab, 7)
+  _ = win(tab, 7)
+  tab.click("Encore")
+  win(tab, 7)
+}
+
+test "of two windows that show a miss, only the one that pressed brings its loop back" {
+  set_time_limit(120s)
+  first = tourist.come_back_to(seaside("[6,4,5,1,4]"))
+  second = tourist.set_out()
+  tourist.miss(first)
+  expect her_loop(second) == "6 4 5 1 4"
+  expect encore_in_act_seven(second) != "6 4 5 1 4"
+  expect encore_in_act_seven(first) == "6 4 5 1 4"
+}
+
+test "a press on an out-of-date card neither lists a loop nor takes one off the list" {
+  set_time_limit(120s)
+  tab = tourist.come_back_to(seaside("[0,7,5,1,7]").replace("ready", "begun"))
+  missed = seaside("[0,7,5,1,7]").replace("ready", "missed").replace(`"chances":3`, `"chances":2`)
+  tab.store(:local, "tour", missed, is_heard: false)
+  tab.click("Send Wilf on")
+  choose_ticket(tab, 7)
+  told = be_told(tab)
+  choose_ticket(tab, player.tour_ticket)
+  replayed = missed
+    .replace("missed", "ready")
+    .replace("0,7,5,1,7", "5,3,5,5,2")
+    .replace("]],", "],[0,7,5,1,7]],")
+  tab.store(:local, "tour", replayed, is_heard: false)
+  tab.click("Play it again")
+  expect standing(tab) == (7, 2, 6) and tab.stored(:local, "tour") == replayed
+  choose_ticket(tab, 1)
+  expect encore_in_act_seven(tab) == told
 }

@@ -10,6 +10,7 @@ import ./towns { Town }
 pub const most_chances = 3
 pub const longest_answer = 7
 const first_arcs = 3
+const first_town = Town.all[0]
 
 // It's the same for every loop, so that the countdown doesn't give her length away.
 pub const beats_in_a_look = 47
@@ -82,15 +83,21 @@ spec fn most_rounds_before(town: Town, chances: Chances, progress: Progress) -> 
 pub fn Tour.new(edit rng: Rng) -> Tour {
   claim result.town.number() == 1 and result.chances == 3 and result.progress == :ready
 
-  deal(Town.all[0], most_chances, [], edit rng)
+  deal(first_town, most_chances, [], first_town.leg.compose([], edit rng), edit rng)
 }
 
-fn deal(town: Town, chances: Chances, take earlier: List<Row>, edit rng: Rng) -> Tour {
+fn deal(
+  town: Town,
+  chances: Chances,
+  take earlier: List<Row>,
+  take pattern: Pattern,
+  edit rng: Rng,
+) -> Tour {
   proved require chances > 0
   proved require Int(town) <= earlier.size <= most_rounds_before(town, chances, :ready)
+  proved require town.leg.can_deal(pattern, earlier)
   claim result.answer.size == 3 and every height in result.answer { height == town.leg.objects }
 
-  pattern = town.leg.compose(earlier, edit rng)
   Tour {
     town,
     chances,
@@ -175,8 +182,20 @@ pub fn Tour.submit(edit self) {
   }
 }
 
+// Whether the round after this verdict may have the pattern. If the tour is over, that's the first
+// round of a new one.
+pub fn Tour.can_deal_next(self, pattern: Pattern) -> Bool {
+  if @is_over() { return first_town.leg.can_deal(pattern, [@pattern.throws]) }
+  Town.all[@towns_won()].leg.can_deal(pattern, @earlier + [@pattern.throws])
+}
+
 // Deals the next round: in the next town after a win, and in the same one after a miss.
-pub fn Tour.play_on(edit self, edit rng: Rng) {
+pub fn Tour.play_on(edit self, edit rng: Rng, brought_back: Pattern? = none) {
+  require if brought_back is some(pattern) { @can_deal_next(pattern) }
+  claim if old @has_verdict() and not old @is_over() and brought_back is some(pattern) {
+    @pattern == pattern
+  }
+
   claim if old @has_verdict() and not old @is_over() {
     @progress == :ready and @town.number() == old @towns_won() + 1
   } else {
@@ -186,5 +205,21 @@ pub fn Tour.play_on(edit self, edit rng: Rng) {
   claim @chances == old @chances
 
   if not @has_verdict() or @is_over() { return }
-  self = deal(Town.all[@towns_won()], @chances, @earlier + [@pattern.throws], edit rng)
+  (town, earlier) = (Town.all[@towns_won()], @earlier + [@pattern.throws])
+  pattern = brought_back else town.leg.compose(earlier, edit rng)
+  self = deal(town, @chances, earlier, pattern, edit rng)
+}
+
+// The tour that follows one that's over.
+pub fn Tour.sequel(self, edit rng: Rng, brought_back: Pattern? = none) -> Tour {
+  require @is_over()
+  require if brought_back is some(pattern) { @can_deal_next(pattern) }
+  claim result.town.number() == 1 and result.chances == 3 and result.progress == :ready
+  claim if brought_back is some(pattern) { result.pattern == pattern }
+
+  // It never opens with the loop that the last verdict told.
+  claim not is_same_loop(result.pattern.throws, @pattern.throws)
+
+  pattern = brought_back else first_town.leg.compose([@pattern.throws], edit rng)
+  deal(first_town, most_chances, [], pattern, edit rng)
 }

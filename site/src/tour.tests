@@ -1,3 +1,5 @@
+import ./prompt_book { pattern_of }
+
 type Move = look | win | miss | play_on
 
 fn play(edit tour: Tour, move: Move, edit rng: Rng) {
@@ -59,4 +61,34 @@ test "the longest tour deals no loop twice" {
   dealt = tour.earlier + [tour.pattern.throws]
   expect dealt.size == 17 and tour.towns_won() == 12
   expect dealt.all(throws => dealt.count(other => is_same_loop(throws, other)) == 1)
+}
+
+test "the next round can have a loop that suits its own town, whatever suited the last" {
+  (rounds, suited) = each(
+    ("ww", [true, false, false]),
+    ("wwm", [true, false, false]),
+    ("www", [true, true, false]),
+    ("wwwwww", [false, false, true]),
+    ("wwwwwwmmm", [true, false, false]),
+    ("wwwwwwwwwwww", [true, false, false]),
+  )
+  tour = chances_after(rounds).1
+  dealt = if tour.is_over() { List<Row>() } else { tour.earlier + [tour.pattern.throws] }
+  threes: List<List<Int>> = [[4, 2, 3], [4, 4, 1], [5, 2, 2], [5, 3, 1], [6, 1, 2]]
+  fresh = threes.first_where(throws => not dealt.any(seen => seen.sorted() == throws.sorted()))
+    else panic("at most three have been dealt")
+  loops: List<List<Int>> = [fresh, [5, 0, 4], [6, 4, 5, 1, 4]]
+  expect loops.map(throws => tour.can_deal_next(pattern_of(throws))) == suited
+}
+
+test "a new tour never opens with the last verdict's loop, though it may with an earlier one" (
+  seed: u32,
+) {
+  var rng = random.new(seed)
+  lost = chances_after("mmm").1
+  expect not is_same_loop(lost.sequel(edit rng).pattern.throws, lost.pattern.throws)
+  expect not lost.can_deal_next(lost.pattern.turned(1))
+  expect lost.earlier.all(
+    throws => lost.can_deal_next(pattern_of(throws.map(height => Int(height))))
+  )
 }

@@ -5,6 +5,7 @@ import ./band
 import ./pattern { Height, Row }
 import ./performance { Outcome }
 import ./performer { Performer, beside, warming_up }
+import ./prompter
 import ./round { Phase }
 import ./tempo
 import ./tour { Tour, beats_in_a_look }
@@ -120,19 +121,25 @@ pub fn submit() {
   claim before Tour.submit { catch_up returned false }
   claim after Tour.submit returned _ { trunk.save called and tempo.resume called }
 
-  if catch_up() { return }
+  if catch_up() or @tour.progress != :begun { return }
   @tour.submit()
   trunk.save(@tour)
-  if @tour.progress == :won { band.fanfare() }
+  if @tour.progress == :won { band.fanfare() } else { prompter.note(@tour.pattern) }
   reset_stage()
   tempo.resume()
 }
 
 // Goes on from a verdict: to another round, or to a new tour if this one is over.
 pub fn play_on() {
-  if catch_up() { return }
+  if catch_up() or not @tour.has_verdict() { return }
+  brought_back = prompter.bring_back(listed => @tour.can_deal_next(listed))
   var rng = fresh_rng()
-  if @tour.is_over() { @tour = Tour(edit rng) } else { @tour.play_on(edit rng) }
+  if @tour.is_over() {
+    @tour = @tour.sequel(edit rng, brought_back: brought_back)
+  } else {
+    @tour.play_on(edit rng, brought_back: brought_back)
+  }
+
   trunk.save(@tour)
   reset_stage()
 }

@@ -41,6 +41,11 @@ pub fn Leg.allows(self, pattern: Pattern) -> Bool {
     and not repeats_itself(pattern.throws)
 }
 
+// Whether the leg could have made up this pattern.
+pub fn Leg.can_deal(self, pattern: Pattern, dealt: [Row]) -> Bool {
+  @allows(pattern) and not dealt.any(seen => is_same_loop(pattern.throws, seen))
+}
+
 // Makes up a pattern that isn't one of those already dealt. Each shuffle draws its length afresh,
 // since a tour can use up all the loops of one length.
 pub fn Leg.compose(self, dealt: [Row], edit rng: Rng) -> Pattern {
