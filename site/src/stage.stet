@@ -1,5 +1,6 @@
 // The stage, with whoever is performing on it.
 import ./acts { Help }
+import ./celebration { Celebration }
 import ./juggler { Call, Juggler, Placard }
 import ./lobby
 import ./performer { Performer }
@@ -33,13 +34,16 @@ pub view Stage() {
         if @phase == :solved { <ThrownRoses count={show.round.prize}/> }
       }
       :rehearsal => <Understudy performer={rehearsal.wilf} offerings={Prop.all}/>
-      :tour => <Cast
-        phase={touring.phase}
-        help={touring.tour.town.leg.help}
-        offerings={touring.tour.offerings}
-        madame={touring.madame}
-        wilf={touring.wilf}
-      />
+      :tour => {
+        if touring.tour.is_triumph() { <Celebration time={touring.madame.time}/> }
+        <Cast
+          phase={touring.phase}
+          help={touring.tour.town.leg.help}
+          offerings={touring.tour.offerings}
+          madame={touring.madame}
+          wilf={touring.wilf}
+        />
+      }
     }
   </Theater>
 }

@@ -111,7 +111,8 @@ fn deal(
 
 pub fn Tour.towns_won(self) -> Int { Int(@town) + Int(@progress == :won) }
 pub fn Tour.has_verdict(self) -> Bool { @progress is :won | :missed }
-pub fn Tour.is_over(self) -> Bool { @chances == 0 or @towns_won() == Town.all.size }
+pub fn Tour.is_triumph(self) -> Bool { @towns_won() == Town.all.size }
+pub fn Tour.is_over(self) -> Bool { @chances == 0 or @is_triumph() }
 pub fn Tour.can_peek(self) -> Bool { @progress == :begun and @chances > 1 }
 
 pub fn Tour.is_same_but_for_arcs(self, other: Tour) -> Bool {

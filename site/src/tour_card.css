@@ -21,6 +21,7 @@ hgroup { grid-column: 1 / -1 }
 .length + :global(.arcs) { --rung: 1.85rem }
 
 .ending { margin-top: auto }
+.triumph { color: var(--velvet) }
 .unsaved { font-size: 0.85rem }
 
 @media (max-width: 24rem) {

@@ -77,6 +77,7 @@ test "a tour ends with its last chance, and the ticket keeps the most towns won"
   tab.click("Send Wilf on")
   for _ in 0..2 {
     expect tab.texts(css(".ending")) == ["The tour is over, with 2 towns won."]
+    expect tab.count(css(".celebration")) == 0
     expect standing(tab) == (3, 0, 2) and buttons(tab) == ["New tour"]
     reload(tab)
   }
@@ -114,10 +115,11 @@ test "twelve towns are won by eye, each as the table says, and the roses are as 
     tourist.answer(tab, throws)
     expect standing(tab) == (town, 3, town) and tab.count(css(".route .won")) == town
     expect tab.name_of(css(".route")) == "{town} of 12 towns won"
+    expect tab.count(css(".celebration")) == Int(town == 12)
     if town < 12 { press_paused(tab, "Next town") }
   }
 
-  expect tab.texts(css(".ending")) == ["The tour is over, with 12 towns won."]
+  expect tab.texts(css(".ending")) == ["A triumph! All 12 towns won, and the cup is yours."]
   press_paused(tab, "New tour")
   expect standing(tab) == (1, 3, 12) and tab.stored(:local, "roses") == roses
   expect player.roses_on_ticket(tab, 1) == 3 and tab.count(css(".program .missing")) == 21
