@@ -56,6 +56,7 @@ pub fn Act.compose(self, just_seen: Row?, edit rng: Rng) -> Pattern {
   claim result.objects == @objects and result.throws.size == @beats
   claim stays_within(result.throws, @lowest, @highest)
   claim not loops.repeats_itself(result.throws)
+  claim @can_deal(result, just_seen)
   claim if just_seen is some(seen) { not loops.is_same_loop(result.throws, seen) }
 
   var composed = Pattern.plain(@objects, @beats)

@@ -4,6 +4,7 @@ import ./controls { Controls }
 import ./lobby
 import ./playbill { Playbill }
 import ./program { Program }
+import ./prompter
 import ./rehearsal
 import ./rehearsal_card { RehearsalCard }
 import ./show
@@ -29,6 +30,10 @@ claim never uses tempo.resume except [
 ]
 
 claim never uses tempo.toggle_pause except [Controls]
+
+// Only a press that tells a loop can list it, and only a way on from a verdict can bring one back.
+claim never uses prompter.note except [show.give_up, touring.submit]
+claim never uses prompter.bring_back except [show.play_on, touring.play_on]
 
 view Page() {
   <main class="light">

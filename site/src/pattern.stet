@@ -119,6 +119,7 @@ pub fn Pattern.turned(self, start: Size) -> Pattern {
   require start < @throws.size
   claim result.throws == @throws[start..] + @throws[..start] and result.objects == @objects
 
+  proof turning_keeps_rules(@throws, start)
   Pattern { throws: @throws[start..] + @throws[..start], objects: @objects }
 }
 

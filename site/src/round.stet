@@ -46,18 +46,17 @@ pub fn Round.new(act: Act, just_seen: Row?, edit rng: Rng, brought_back: Pattern
   claim if brought_back is some(pattern) { result.pattern == pattern }
   claim result.act == act and result.phase == :ready and result.prize == 3
   claim stays_within(result.pattern.throws, act.lowest, act.highest)
+  claim not loops.repeats_itself(result.pattern.throws)
   claim if just_seen is some(seen) { not is_same_loop(result.pattern.throws, seen) }
   claim every height in result.answer { height == act.objects }
 
   // Nobody wins by sending Wilf on without touching the arcs.
   claim not is_same_loop(result.answer, result.pattern.throws)
 
-  Round {
-    act,
-    pattern: brought_back else act.compose(just_seen, edit rng),
-    offerings: props.collect(act.objects, edit rng),
-    answer: List.filled(act.beats, act.objects),
-  }
+  pattern = brought_back else act.compose(just_seen, edit rng)
+  answer = List.filled(act.beats, act.objects)
+  proof loops.level_throws_repeat(answer, pattern.throws)
+  Round { act, pattern, offerings: props.collect(act.objects, edit rng), answer }
 }
 
 pub fn Round.is_over(self) -> Bool { @phase is :solved | :revealed }

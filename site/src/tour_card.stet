@@ -114,7 +114,9 @@ view TownVerdict() {
   <Review notice={@notice} wilf={touring.wilf}/>
   if not @is_won { <Revelation answer={@answer} original={@original}/> }
   if touring.tour.is_triumph() {
-    <p class="lead ending triumph">"A triumph! All {Town.all.size} towns won, and the cup is yours."</p>
+    <p class="lead ending triumph">
+      "A triumph! All {Town.all.size} towns won, and the cup is yours."
+    </p>
   } else if touring.tour.is_over() {
     <p class="lead ending">
       "The tour is over, with {touring.tour.towns_won().with_noun("town", "towns")} won."

@@ -120,6 +120,7 @@ pub fn remove_throw() { set_answer(@tour.answer[..@tour.answer.size - 1]) }
 pub fn submit() {
   claim before Tour.submit { catch_up returned false }
   claim after Tour.submit returned _ { trunk.save called and tempo.resume called }
+  claim before prompter.note { Tour.submit returned _ }
 
   if catch_up() or @tour.progress != :begun { return }
   @tour.submit()
@@ -131,6 +132,8 @@ pub fn submit() {
 
 // Goes on from a verdict: to another round, or to a new tour if this one is over.
 pub fn play_on() {
+  claim before prompter.bring_back { catch_up returned false }
+
   if catch_up() or not @tour.has_verdict() { return }
   brought_back = prompter.bring_back(listed => @tour.can_deal_next(listed))
   var rng = fresh_rng()

@@ -29,3 +29,45 @@ proof fn one_turn_keeps_step(answer: Row, original: Row, start: Size) {
     keeps_step(answer, original, start) == (answer == original[start..] + original[..start])
   }
 }
+
+proof fn two_turns_make_one(row: Row, once: Row, first: Size, second: Size) {
+  require first < row.size and second < row.size and once == row[first..] + row[..first]
+
+  spec both = if first + second < row.size { first + second } else { first + second - row.size }
+  claim once[second..] + once[..second] == row[both..] + row[..both]
+}
+
+pub proof fn same_loop_carries_over(first: Row, second: Row, third: Row) {
+  claim if is_same_loop(first, second) and is_same_loop(second, third) {
+    is_same_loop(first, third)
+  }
+
+  if starting_point(first, second) is some(later)
+      and starting_point(second, third) is some(sooner) {
+    two_turns_make_one(third, second, sooner, later)
+  }
+}
+
+pub proof fn same_loop_goes_both_ways(first: Row, second: Row) {
+  claim if is_same_loop(first, second) { is_same_loop(second, first) }
+
+  if starting_point(first, second) is some(start) {
+    back = if start == 0 { 0 } else { second.size - start }
+    two_turns_make_one(second, first, start, back)
+    prove second == first[back..] + first[..back]
+  }
+}
+
+// Level throws are one throw repeated, wherever they start.
+pub proof fn level_throws_repeat(level: Row, row: Row) {
+  require level.size >= 2 and every height in level { height == level[0] }
+  claim if is_same_loop(level, row) { repeats_itself(row) }
+
+  if starting_point(level, row) is some(start) {
+    prove every beat in 0..row.size { row[beat] == level[0] } by {
+      prove row[beat] == level[if beat >= start { beat - start } else { beat + row.size - start }]
+    }
+
+    prove turned(row, 1) == row
+  }
+}

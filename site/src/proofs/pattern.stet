@@ -64,3 +64,68 @@ proof fn trade_keeps_rules(before: Row, after: Row, beat: Size, gap: Size, other
     at => (at + after[at]) / beats,
   )
 }
+
+// Starting one beat later brings every landing a beat forward. The throw that landed on the loop's
+// first beat, `wraps`, now stays up past the end of one turn fewer.
+proof fn aloft_a_beat_later(before: Row, after: Row, wraps: Size, count: Size) {
+  require has_distinct_landings(before) and after == before[1..] + before[..1]
+  require wraps < before.size and landing(before, wraps) == 0 and count < before.size
+  claim range_list(0, count).sum(beat => (beat + after[beat]) / after.size)
+    == range_list(0, count + 1).sum(beat => (beat + before[beat]) / before.size)
+      - before[0] / before.size
+      - Int(1 <= wraps <= count)
+  decreases count
+
+  if count > 0 {
+    aloft_a_beat_later(before, after, wraps, count - 1)
+    prove after[count - 1] == before[count]
+    prove (landing(before, count) == 0) == (count == wraps)
+    one_beat_sooner(count + before[count], before.size)
+  }
+}
+
+proof fn one_beat_sooner(beat: Int, beats: Int) {
+  require beat >= 1 and beats >= 1
+  claim (beat - 1) / beats == beat / beats - Int(beat % beats == 0)
+  claim (beat - 1) % beats == if beat % beats == 0 { beats - 1 } else { beat % beats - 1 }
+}
+
+spec fn landing_of_any(row: Row, beat: Int) -> Int {
+  if 0 <= beat < row.size { landing(row, beat) } else { 0 }
+}
+
+proof fn a_beat_later_keeps_rules(before: Row, after: Row) {
+  require has_distinct_landings(before) and after == before[1..] + before[..1]
+  claim has_distinct_landings(after)
+  claim objects_aloft(after) == objects_aloft(before)
+
+  beats = before.size
+  one_turn_later(before[0], beats)
+  one_beat_sooner(before[0] + beats, beats)
+  prove every beat in 0..beats {
+    was = landing(before, if beat + 1 == beats { 0 } else { beat + 1 })
+    landing(after, beat) == if was == 0 { beats - 1 } else { was - 1 }
+  } by {
+    if beat + 1 < beats { one_beat_sooner(beat + 1 + before[beat + 1], beats) }
+  }
+
+  // Every beat has a throw that lands on it.
+  pigeonhole_in_range(range_list(0, beats), beat => landing_of_any(before, beat), 0, beats)
+  prove every wraps in 0..beats {
+    if landing(before, wraps) == 0 { objects_aloft(after) == objects_aloft(before) }
+  } by {
+    if landing(before, wraps) == 0 { aloft_a_beat_later(before, after, wraps, beats - 1) }
+  }
+}
+
+proof fn turning_keeps_rules(row: Row, start: Size) {
+  require has_distinct_landings(row) and start < row.size
+  claim has_distinct_landings(row[start..] + row[..start])
+  claim objects_aloft(row[start..] + row[..start]) == objects_aloft(row)
+  decreases start
+
+  if start > 0 {
+    turning_keeps_rules(row, start - 1)
+    a_beat_later_keeps_rules(row[start - 1..] + row[..start - 1], row[start..] + row[..start])
+  }
+}
