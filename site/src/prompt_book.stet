@@ -38,7 +38,6 @@ pub fn PromptBook.note(edit self, told: Pattern, edit rng: Rng) {
       and not is_same_loop(listed.throws, turned.throws)
   } by {
     loops.same_loop_carries_over(told.throws, turned.throws, listed.throws)
-    loops.same_loop_goes_both_ways(listed.throws, turned.throws)
   }
 
   @patterns.push(turned)

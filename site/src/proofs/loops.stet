@@ -54,7 +54,6 @@ pub proof fn same_loop_goes_both_ways(first: Row, second: Row) {
   if starting_point(first, second) is some(start) {
     back = if start == 0 { 0 } else { second.size - start }
     two_turns_make_one(second, first, start, back)
-    prove second == first[back..] + first[..back]
   }
 }
 
@@ -62,12 +61,4 @@ pub proof fn same_loop_goes_both_ways(first: Row, second: Row) {
 pub proof fn level_throws_repeat(level: Row, row: Row) {
   require level.size >= 2 and every height in level { height == level[0] }
   claim if is_same_loop(level, row) { repeats_itself(row) }
-
-  if starting_point(level, row) is some(start) {
-    prove every beat in 0..row.size { row[beat] == level[0] } by {
-      prove row[beat] == level[if beat >= start { beat - start } else { beat + row.size - start }]
-    }
-
-    prove turned(row, 1) == row
-  }
 }

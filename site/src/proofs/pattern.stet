@@ -78,8 +78,6 @@ proof fn aloft_a_beat_later(before: Row, after: Row, wraps: Size, count: Size) {
 
   if count > 0 {
     aloft_a_beat_later(before, after, wraps, count - 1)
-    prove after[count - 1] == before[count]
-    prove (landing(before, count) == 0) == (count == wraps)
     one_beat_sooner(count + before[count], before.size)
   }
 }
