@@ -123,7 +123,7 @@ These are proved, for every input:
   and no help to just VI and VIII (acts.stet).
 - The arcs start level, and that's never the answer. A pattern isn't a shorter loop repeated, or the
   loop of the round that it follows. The shuffler checks both on every call, and would panic after
-  200 stale shuffles (acts.stet, round.stet).
+  200 stale shuffles. A loop that's brought back is checked for both too (acts.stet, round.stet).
 - Her warm-up keeps all of the act's objects going. In Rehearsal, Wilf gets as many objects as the
   row averages, rounded up, and fails just when the row can't be juggled (performer.stet).
 - No move in a round changes its pattern or raises its prize. The prize starts at three, each peek
@@ -140,6 +140,14 @@ These are proved, for every input:
   It allows a peek just when more than one chance is left. A miss costs a chance, only winning town
   3, 6 or 9 gives one back, only a win moves the tour on, and one that's over never changes
   (tour.stet). That this lasts through a reload or a second window is only tested.
+- **The list of told loops gives back only a loop that was put on it, and once for each time.** It
+  starts empty and never has a loop twice, even from two starting points. A new loop goes last, and a
+  listed one keeps its place. It gives back the oldest that the round can take, or none just if
+  there's none, and the others keep their order (prompt_book.stet).
+- **A round with a loop brought back has that pattern, and keeps every rule above,** since it's the
+  same kind of round as any other, with no record of where its pattern came from. It starts with three
+  roses in an act, or with the tour's chances in a town. It's never the loop of the round just played,
+  and nor is a new tour's first (round.stet, tour.stet). That the loop suits is checked on every call.
 - Beside a right answer, she makes the same throw as Wilf on every beat. Beside a wrong one, she has
   her own row (performer.stet). That they're then drawn alike is only tested.
 
@@ -154,6 +162,10 @@ Wilf on or letting him juggle, and that only the switches can toggle it (app.ste
 are proved always to make that call in an act (show.stet). In a town, a look or an answer is proved to
 go ahead only after a check for another window's moves, and then to try a save and make that call
 (touring.stet). Which button does which is only tested.
+
+The compiler checks too that a loop is listed only in giving up or in answering a town, and is taken
+off the list only in going on from a verdict (app.stet). In a town, that's proved to come after the
+check for another window's moves (touring.stet).
 
 These are only tested:
 
@@ -185,6 +197,11 @@ These are only tested:
 - Saving a tour: over a reload, from two windows, when the browser has no room, and when it's damaged.
   A browser has no lock on its storage, so presses in two windows within a few milliseconds of each
   other could both go ahead.
+- That the page lists just the loops that were told, in the window that pressed and until a reload,
+  that each of the five buttons brings one back, and that its card reads as any other.
+- That no loop which suits an act or a town is passed over, and that it can start from any throw.
+- That just a tour with twelve wins gets the closing line and the celebration, which is drawn behind
+  the jugglers, shows on a phone and keeps still during a pause.
 - That a town can be played by keyboard, and that seven arcs and two full placards fit a phone. How
   plain the unwon roses are was only checked in pictures.
 
@@ -198,11 +215,11 @@ It's all in site/src.
 
 | Part | Files |
 |-|-|
-| The rules, with no vars or views | pattern, loops, acts, props, round, towns, tour, bouquet, performance, trouble, critic |
+| The rules, with no vars or views | pattern, loops, acts, props, round, towns, tour, prompt_book, bouquet, performance, trouble, critic |
 | Movement, also with none | performer, motion, exclamations |
 | The lemmas behind the longer proofs | proofs/pattern, proofs/loops, proofs/offerings, proofs/performance |
-| The state | lobby, show, rehearsal, touring, tempo, winnings, trunk, band |
-| The stage | stage, scenery, juggler, figures, prop_art, roses |
+| The state | lobby, show, rehearsal, touring, prompter, tempo, winnings, trunk, band |
+| The stage | stage, scenery, juggler, figures, prop_art, roses, celebration |
 | The cards and controls | app, program, controls, playbill, recall, verdict, rehearsal_card, tour_card, arcs, timeline, actions, gazette |
 
 A pattern begins as level throws, such as 3 3 3, and is shuffled by having pairs of throws trade
