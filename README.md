@@ -100,74 +100,89 @@ A loop that you were told comes back for another go. Nothing on the page says th
 
 ## The rules, and how they're checked
 
-These are proved, for every input:
+### What's proved
 
-- **No two throws of a generated pattern land on the same beat,** however long it loops, and none
-  lands on an empty hand's beat (pattern.stet).
-- **Its throws average exactly the number of objects.** That's both the number that the act bills
-  and the number in the air as the loop comes round (pattern.stet, acts.stet, round.stet).
-- **An answer is accepted if it's the same loop from any starting point, and otherwise it isn't**
-  (loops.stet, round.stet).
-- **Played out with its objects, a pattern takes them all in and makes every throw,** so nothing
-  collides or falls, and no hand is left wanting (performance.stet).
-- **Any other row gets Wilf into trouble,** whatever its length, with none to seven objects
-  (trouble.stet). The verdict is "Bravo!" just for her loop, and "A fine trick" just for another
-  that he can keep up (critic.stet).
-- **A collision lists every object that reaches the hand on its beat, once each, and no others**
-  (performance.stet). Picking the collision to tell, and putting it into words, are only tested.
-- No performance gains or loses an object, even when it starts over. Each throw has the height that
-  its row gives, and a beat changes only the objects that reach a hand on it (performance.stet,
-  performer.stet).
-- A pattern keeps to its act's length and heights. Each act is allowed seven beats to take in the
-  objects, and at least five loops after them. The table of acts gives calls to the first two alone,
-  and no help to just VI and VIII (acts.stet).
-- The arcs start level, and that's never the answer. A pattern isn't a shorter loop repeated, or the
-  loop of the round that it follows. The shuffler checks both on every call, and would panic after
-  200 stale shuffles. A loop that's brought back is checked for both too (acts.stet, round.stet).
-- Her warm-up keeps all of the act's objects going. In Rehearsal, Wilf gets as many objects as the
-  row averages, rounded up, and fails just when the row can't be juggled (performer.stet).
-- No move in a round changes its pattern or raises its prize. The prize starts at three, each peek
-  or miss costs one rose, though never the last, and nothing else costs any. A round that's solved,
-  or whose answer was told, never changes again (round.stet). A later round may have the same loop.
-- Adding an act's roses keeps the better score, and changes no other act's (bouquet.stet).
-- **An answer wins a town just when, looped forever, it makes her throws from some point on,** and
-  just then is the verdict "Bravo!" (loops.stet, tour.stet, critic.stet).
-- **Every town's pattern keeps the first two rules above, and is new to its tour.** It has its town's
-  objects, lengths and heights, and isn't a shorter loop repeated. That holds for a tour that's read
-  from a save too. The shuffler checks on every call that a loop is new and isn't a repeat, and would
-  panic after 200 stale shuffles (towns.stet, tour.stet).
-- **A tour charges a chance for every look but a round's first, and takes one answer to a pattern.**
-  It allows a peek just when more than one chance is left. A miss costs a chance, only winning town
-  3, 6 or 9 gives one back, only a win moves the tour on, and one that's over never changes
-  (tour.stet). That this lasts through a reload or a second window is only tested.
-- **The list of told loops gives back only a loop that was put on it, and once for each time.** It
-  starts empty and never has a loop twice, even from two starting points. A new loop goes last, and a
-  listed one keeps its place. It gives back the oldest that the round can take, or none just if
-  there's none, and the others keep their order (prompt_book.stet).
-- **A round with a loop brought back has that pattern, and keeps every rule above,** since it's the
-  same kind of round as any other, with no record of where its pattern came from. It starts with three
-  roses in an act, or with the tour's chances in a town. It's never the loop of the round just played,
-  and nor is a new tour's first (round.stet, tour.stet). That the loop suits is checked on every call.
-- Beside a right answer, she makes the same throw as Wilf on every beat. Beside a wrong one, she has
-  her own row (performer.stet). That they're then drawn alike is only tested.
+The rules below are proved for every input, with three limits:
 
-Those proofs stop at the files that have vars or views. They don't say that the page passes these
-rules the right values, or draws what they return. They're about calls that return, so they don't
-rule out a panic: indexes, ranges and `require` lines are checked at run time wherever the compiler
-can't prove them. The compiler does check that nothing is saved but by sending Wilf on in an act, or
-by the Tour's save (app.stet), which is proved to keep to its own two keys (trunk.stet).
+- The proofs cover the rules, and not the page. That the page gives a rule the right values, and draws
+  what it returns, is only tested.
+- They don't rule out a panic. Some rules hold because they're checked on every deal: that a loop is
+  a fresh one, that it isn't a shorter loop repeated, and that one which is brought back suits its act
+  or town. The shuffler would panic after 200 failed tries.
+- The claims and the code share one definition of what a town allows, of a shorter loop repeated, and
+  of when a tour is over. Only the tests would catch a slip in one of those.
 
-It also checks that the call which ends a pause is made only in starting an act, peeking, sending
-Wilf on or letting him juggle, and that only the switches can toggle it (app.stet). The first three
-are proved always to make that call in an act (show.stet). In a town, a look or an answer is proved to
-go ahead only after a check for another window's moves, and then to try a save and make that call
-(touring.stet). Which button does which is only tested.
+Every pattern, whether made up, brought back or read from a save (pattern.stet, acts.stet, round.stet,
+towns.stet, tour.stet):
 
-The compiler checks too that a loop is listed only in giving up or in answering a town, and is taken
-off the list only in going on from a verdict (app.stet). In a town, that's proved to come after the
-check for another window's moves (touring.stet).
+- **No two of its throws land on the same beat,** however long it loops, and none lands on an empty
+  hand's beat.
+- **Its throws average exactly the number of objects.** That's both the number that its act or town
+  bills and the number in the air.
+- It keeps to its act's or town's length and heights, and isn't a shorter loop repeated.
+- It's fresh: going on from a verdict never deals that verdict's loop, and **no loop is dealt twice in
+  one tour.**
 
-These are only tested:
+The juggling (performance.stet, performer.stet, trouble.stet):
+
+- **A pattern takes in all of its objects and makes every throw,** so nothing collides or falls, and
+  no hand is left wanting. The same goes for her warm-up.
+- **Wilf gets into trouble just when his row isn't a pattern for the objects that he has.** In
+  Rehearsal he has as many as the row averages, rounded up, so he fails just when it can't be juggled.
+- **A collision involves every object that reaches the hand on its beat, once each, and no others.**
+  Picking the collision to tell, and putting it into words, are only tested.
+- Nobody gains or loses an object, even on starting over. Each throw has the height that its row gives,
+  and a beat changes only the objects that reach a hand on it.
+- Beside a right answer, she makes the same throw as Wilf on every beat. Beside a wrong one, she
+  juggles her own row.
+
+Answers (loops.stet, round.stet, tour.stet, critic.stet):
+
+- **An answer wins an act just when it's her loop, from any starting point.**
+- **An answer wins a town just when, looped forever, it makes her throws from some point on.**
+- The verdict is "Bravo!" just for a right answer, and "A fine trick" just for a wrong one that Wilf
+  can keep up.
+
+An act (acts.stet, round.stet, bouquet.stet):
+
+- The arcs start level, and that's never the answer.
+- The prize starts at three roses. Each peek or miss costs one, though never the last, and nothing
+  else changes it.
+- A round keeps its pattern. Once it's solved, or its answer is told, it never changes again.
+- Adding an act's roses keeps the better score, and changes no other act's.
+- She has seven beats to take in the objects, and then time for at least five loops. She calls out her
+  throws just in acts I and II, and gives no help just in VI and VIII.
+
+The Tour (tour.stet). That these last through a reload or a second window is only tested.
+
+- **Every look but a round's first costs a chance, and a round takes just one answer.** A peek is
+  allowed just when more than one chance is left.
+- A tour starts with three chances. A miss costs one, and only winning town 3, 6 or 9 gives one back.
+- Only a win moves a tour on, and a tour that's over never changes.
+
+Loops that come back (prompt_book.stet, round.stet, tour.stet):
+
+- **The list gives back only a loop that was put on it, and at most once for each time.**
+- It starts empty, and never has a loop twice, even from two starting points. A new loop goes last,
+  and a listed one keeps its place.
+- Of the loops that a round asks for, the list gives back the oldest, and the others keep their order.
+  That a round asks for every loop that it could take is only tested.
+- **A round that's given a loop from the list has that loop, and keeps the same rules as any other.**
+  It starts with three roses in an act, or with the tour's chances in a town.
+
+A few things are proved of the page itself, about which of its moves may do what (app.stet, show.stet,
+touring.stet, trunk.stet). Which button makes which move is only tested.
+
+- Nothing is saved except by sending Wilf on in an act, or by the Tour, which never writes to the roses.
+- Apart from the switch, only starting an act, peeking, sending Wilf on and letting him juggle can ask
+  to end a pause. The first three always ask, if they go ahead. That a pause ends in no other way is
+  only tested.
+- Only giving up in an act, or answering in a town, can list a loop. That a town lists it just for a
+  miss is only tested. Only going on from a verdict can take a loop off the list.
+- In a town, the page checks for another window's moves before a look, an answer or a change to the
+  list. After a look or an answer, it tries to save.
+
+### What's only tested
 
 - That she juggles the round's pattern and Wilf juggles the answer, both with the act's objects.
   That's checked after every event of the page tests (show.stet).
@@ -193,13 +208,15 @@ These are only tested:
 - That making her throws comes to the same as writing her loop once or several whole times. That's
   tried for three loops, against every row of up to four throws.
 - That a look lasts 47 beats, and that the page reads the same for a loop of two as for one of three.
+- That a tour ends just when no chance is left or town 12 is won.
 - That the Tour's page shows her pattern only in a look or at a verdict, and keeps the most towns won.
 - Saving a tour: over a reload, from two windows, when the browser has no room, and when it's damaged.
   A browser has no lock on its storage, so presses in two windows within a few milliseconds of each
   other could both go ahead.
 - That the page lists just the loops that were told, in the window that pressed and until a reload,
   that each of the five buttons brings one back, and that its card reads as any other.
-- That no loop which suits an act or a town is passed over, and that it can start from any throw.
+- That a listed loop which suits is passed over only if it was just played, or was already dealt in
+  that tour, and that it can come back from any of its throws.
 - That just a tour with twelve wins gets the closing line and the celebration, which is drawn behind
   the jugglers, shows on a phone and keeps still during a pause.
 - That a town can be played by keyboard, and that seven arcs and two full placards fit a phone. How
