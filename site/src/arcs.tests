@@ -1,3 +1,4 @@
+import random
 import test_tabs { BrowserTab, css, open_blank_tab, wait }
 import ./player
 import ./tourist
@@ -24,11 +25,23 @@ fn row_shown(tab: BrowserTab) -> List<Int> {
   tab.texts(css(".knob")).map(shown => shown.to_int() else panic("it isn't a height"))
 }
 
-// Puts a finger down, `x` pixels from an arc's left edge. A whole `height` is the middle of a rung.
-fn touch(tab: BrowserTab, beat: Int, x: F64, height: F64) {
-  (all, arc) = (tab.bounding_box(css(".arcs")), tab.bounding_box("Throw {beat + 1}"))
-  y = (7.5 - height) * arc.height / 8.0
-  tab.finger_down(css(".arcs"), arc.x - all.x + x, arc.y - all.y + y)
+const panel = css(".arcs")
+
+// The point of the panel that's `x` pixels from an arc's left edge. A whole `height` is the middle
+// of its rung.
+fn point(tab: BrowserTab, beat: Int, x: F64, height: F64) -> (F64, F64) {
+  (corner, arc) = (tab.bounding_box(panel), tab.bounding_box("Throw {beat + 1}"))
+  (arc.x - corner.x + x, arc.y - corner.y + (7.5 - height) * arc.height / 8.0)
+}
+
+fn touch(tab: BrowserTab, beat: Int, x: F64, height: F64, finger: Int = 1) {
+  at = point(tab, beat, x, height)
+  tab.finger_down(panel, at.0, at.1, finger: finger)
+}
+
+fn slide(tab: BrowserTab, beat: Int, x: F64, height: F64, finger: Int = 1) {
+  to = point(tab, beat, x, height)
+  tab.finger_move(panel, to.0, to.1, finger: finger)
 }
 
 test "a tap beside a knob and near an arc's edge sets that arc" {
@@ -42,4 +55,50 @@ test "a tap beside a knob and near an arc's edge sets that arc" {
     tab.finger_up()
     expect row_shown(tab) == wanted
   }
+}
+
+test "a tap or a drag sets the arc on which it began, to the height where it ends, and no other" {
+  set_time_limit(120s)
+  (ticket, size) = each((7, 5), (player.rehearsal_ticket, 3), (player.tour_ticket, 7))
+  tab = arcs_on_a_phone(ticket)
+  var rng = random.new(1), row = List.filled_by(size, _ => rng.below(8))
+  tourist.set_arcs(tab, row)
+  width = tab.bounding_box("Throw 1").width
+  for _ in 0..40 {
+    // Most touches are near an edge and near the knob, where a browser may guess at another target.
+    beat = rng.below(size)
+    inset = 0.2 + rng.float() * rng.float() * rng.float() * width / 2.0
+    x = if rng.chance(0.5) { inset } else { width - inset }
+    row[beat] = (row[beat] + rng.below(5) - 2).floor_mod(8)
+    touch(tab, beat, x, F64(row[beat]) + 0.9 * (rng.float() - 0.5))
+    if rng.chance(0.25) {
+      row[beat] = (row[beat] + 4) % 8
+      slide(tab, beat, x + width * F64(rng.below(3) - 1), F64(row[beat]))
+    }
+
+    tab.finger_up()
+    expect row_shown(tab) == row
+  }
+}
+
+test "a tap just outside the arcs sets none" {
+  tab = arcs_on_a_phone(3)
+  width = tab.bounding_box("Throw 1").width
+  for (beat, x, height) in [(0, -3.0, 5.0), (2, width + 3.0, 5.0), (1, 9.0, 7.6), (1, 9.0, -0.6)] {
+    touch(tab, beat, x, height)
+    tab.finger_up()
+    expect row_shown(tab) == [3, 3, 3]
+  }
+}
+
+test "two fingers each drag their own arc, as far as its top or its foot" {
+  tab = arcs_on_a_phone(3)
+  touch(tab, 0, 40.0, 3.0)
+  touch(tab, 2, 40.0, 3.0, finger: 2)
+  slide(tab, 0, 40.0, 9.0)
+  slide(tab, 2, 40.0, -2.0, finger: 2)
+  expect row_shown(tab) == [7, 3, 0]
+  tab.finger_up()
+  slide(tab, 2, 40.0, 5.0, finger: 2)
+  expect row_shown(tab) == [7, 3, 5]
 }
