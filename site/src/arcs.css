@@ -13,6 +13,8 @@
 .scale { display: flex; flex-direction: column-reverse; width: 1.2rem }
 .scale span { color: var(--tint); font-size: 0.8rem; font-weight: 700; line-height: var(--rung) }
 
+.heights { display: flex; flex: 1; touch-action: none }
+
 .arc {
   position: relative;
   flex: 1;

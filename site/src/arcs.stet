@@ -1,11 +1,35 @@
 // The row of arcs that the player sets. Each is drawn under one of the browser's own sliders, which
-// takes care of dragging, touch and the arrow keys.
+// takes care of the mouse, the arrow keys and a screen reader.
 import icons { Icon }
 import ./pattern { Height, Row, max_height }
 
 pub data Setting { beat: Size, height: Height }
 
 pub view Arcs(row: Row, on.set: Setting, takes_focus: Bool = false) {
+  // The arc on which each finger came down, which is none if it was just outside them.
+  var fingers = Map<Int, Size?>()
+
+  // A browser may give a touch to a slider that's only near it. So the arc is found from where the
+  // finger is, and the sliders are ignored until it's lifted.
+  fn grab(event: PointerEvent) {
+    if not event.touch { return }
+    is_inside = 0.0 <= event.x < event.width and 0.0 <= event.y < event.height
+    beat = (event.x / event.width * F64(row.size)).to_int_clamped(0, row.size - 1)
+    @fingers[event.id] = if is_inside { beat } else { none }
+    drag(event)
+  }
+
+  fn drag(event: PointerEvent) {
+    some(some(beat)) = @fingers.get(event.id) else return
+    rungs_up = (1.0 - event.y / event.height) * F64(max_height + 1)
+    height = Height(rungs_up.to_int_clamped(0, max_height))
+
+    // Another window may have removed the arc.
+    if row.get(beat) is some(was) and was != height { on.set(Setting { beat, height }) }
+  }
+
+  fn let_go(event: PointerEvent) { _ = @fingers.swap_remove(event.id) }
+
   // A digit sets its arc and moves on, so that a whole row can be typed.
   fn type_digit(beat: Size, event: KeyEvent) {
     if event.ctrl or event.meta or event.alt { return }
@@ -21,25 +45,33 @@ pub view Arcs(row: Row, on.set: Setting, takes_focus: Bool = false) {
         <span class="height-{height}">{height}</span>
       }
     </div>
-    for beat, height in row key beat {
-      <div class="arc height-{height}">
-        <svg viewBox="0 -7.5 10 8" preserveAspectRatio="none" aria-hidden="true">
-          <path d="M 0.5 0 Q 5 {-2 * height} 9.5 0"/>
-        </svg>
-        <input
-          type="range"
-          id="throw-{beat}"
-          aria-label="Throw {beat + 1}"
-          min="0"
-          max={max_height}
-          value={height}
-          autofocus={takes_focus and beat == 0}
-          on.input={on.set(Setting { beat, height: value })}
-          on.keydown={type_digit(beat, event)}
-        />
-        <span class="knob" style.bottom="{F64(height) * 12.5}%" aria-hidden="true">{height}</span>
-      </div>
-    }
+    <div
+      class="heights"
+      on.pointerdown={grab(event)}
+      on.pointermove={drag(event)}
+      on.pointerup={let_go(event)}
+      on.pointercancel={let_go(event)}
+    >
+      for beat, height in row key beat {
+        <div class="arc height-{height}">
+          <svg viewBox="0 -7.5 10 8" preserveAspectRatio="none" aria-hidden="true">
+            <path d="M 0.5 0 Q 5 {-2 * height} 9.5 0"/>
+          </svg>
+          <input
+            type="range"
+            id="throw-{beat}"
+            aria-label="Throw {beat + 1}"
+            min="0"
+            max={max_height}
+            value={height}
+            autofocus={takes_focus and beat == 0}
+            on.input={if @fingers.is_empty() { on.set(Setting { beat, height: value }) }}
+            on.keydown={type_digit(beat, event)}
+          />
+          <span class="knob" style.bottom="{F64(height) * 12.5}%" aria-hidden="true">{height}</span>
+        </div>
+      }
+    </div>
   </div>
 }
 

@@ -22,7 +22,11 @@ fn arcs_on_a_phone(ticket: Int) -> BrowserTab {
 }
 
 fn row_shown(tab: BrowserTab) -> List<Int> {
-  tab.texts(css(".knob")).map(shown => shown.to_int() else panic("it isn't a height"))
+  knobs = tab.texts(css(".knob"))
+
+  // A screen reader is told the same heights.
+  for beat, shown in knobs { expect tab.value("Throw {beat + 1}") == shown }
+  knobs.map(shown => shown.to_int() else panic("it isn't a height"))
 }
 
 const panel = css(".arcs")
@@ -73,7 +77,7 @@ test "a tap or a drag sets the arc on which it began, to the height where it end
     touch(tab, beat, x, F64(row[beat]) + 0.9 * (rng.float() - 0.5))
     if rng.chance(0.25) {
       row[beat] = (row[beat] + 4) % 8
-      slide(tab, beat, x + width * F64(rng.below(3) - 1), F64(row[beat]))
+      slide(tab, (beat + rng.below(3) - 1).clamp(0, size - 1), x, F64(row[beat]))
     }
 
     tab.finger_up()
