@@ -106,3 +106,13 @@ test "two fingers each drag their own arc, as far as its top or its foot" {
   slide(tab, 2, 40.0, 5.0, finger: 2)
   expect row_shown(tab) == [7, 3, 5]
 }
+
+test "the arcs stay where they are as their average changes" {
+  tab = arcs_on_a_phone(each(3, player.tour_ticket))
+  at_rest = tab.bounding_box(panel)
+  for height in [4, 6, 3] {
+    touch(tab, 0, 40.0, F64(height))
+    tab.finger_up()
+    expect row_shown(tab) == [height, 3, 3] and tab.bounding_box(panel) == at_rest
+  }
+}
