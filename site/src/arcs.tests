@@ -116,3 +116,37 @@ test "the arcs stay where they are as their average changes" {
     expect row_shown(tab) == [height, 3, 3] and tab.bounding_box(panel) == at_rest
   }
 }
+
+// Sets an arc with the page scrolled to its end, where any loss of height would move the arcs.
+fn expect_no_shift(tab: BrowserTab, beat: Int, height: Int) {
+  tab.focus("Throw {beat + 1}")
+  tab.scroll_by(css(".playbill"), 0.0, 2000.0)
+  before = tab.bounding_box(panel)
+  tab.type("Throw {beat + 1}", "{height}")
+  expect tab.texts(css(".knob"))[beat] == "{height}" and tab.bounding_box(panel) == before
+}
+
+test "setting a height never shifts the arcs, on any card and at any width" {
+  set_time_limit(120s)
+  (ticket, size) = each((7, 5), (player.rehearsal_ticket, 5), (player.tour_ticket, 7))
+  tab = arcs_on_a_phone(ticket)
+  tourist.set_arcs(tab, List.filled(size, 3))
+  var rng = random.new(1)
+  for (width, height) in [(240, 500), (320, 568), (360, 740), (740, 360), (1280, 600)] {
+    tab.resize(width, height)
+
+    // The first row has the most to be said about it, and the last has a whole average.
+    for row in [[7, 6, 5, 4, 3, 2, 1], List.filled_by(7, _ => rng.below(8)), List.filled(7, 5)] {
+      for beat in 0..size { expect_no_shift(tab, beat, row[beat]) }
+    }
+  }
+}
+
+test "the arcs stay where they are as the Tour's warning comes and goes" {
+  tab = arcs_on_a_phone(player.tour_ticket)
+  for (is_full, height) in [(true, 4), (false, 5)] {
+    tab.set_storage_full(is_full)
+    expect_no_shift(tab, 0, height)
+    expect tab.is_visible(css(".unsaved")) == is_full
+  }
+}
