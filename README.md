@@ -21,7 +21,8 @@ throw peaks on the line that has its number. A 0 is an empty hand.
 - Press **Start the act**, and watch until the curtain drops or you've got it.
 - Drag the arcs, or use the arrow keys, or type the digits. Then **Send Wilf on**.
 - A tap sets the arc that it lands in, to the height that it lands on. A tap or a drag changes only
-  the arc on which it began, so one that begins just outside the arcs changes none.
+  the arc on which it began, so one that begins just outside the arcs changes none. Setting a
+  height doesn't shift the arcs on the screen.
 - Wilf never fakes a drop. He keeps up a wrong row that can be juggled, and one that needs more
   objects leaves him empty-handed. Both count as misses.
 - At a "Bravo!", she starts from the throw that Wilf starts from, so that they move as one. Her
@@ -198,6 +199,7 @@ touring.stet, trunk.stet). Which button makes which move is only tested.
   offered. That's compared with a plain model, for every row of up to five throws.
 - That a tap or a drag sets just the arc on which it began. That's tried by emulated touch, at points
   drawn near the arcs' edges and knobs, and not on a real phone.
+- That setting a height doesn't shift the arcs, at five sizes of screen.
 - That a card's buttons and arcs ignore a stray press just as they appear.
 - Which trouble a verdict names, with its beat and objects, and how near it says that a miss came.
 - All that's drawn and said. The page tests learn a pattern by following the objects on the screen,

@@ -1,6 +1,6 @@
 // The card on which the player rebuilds the pattern.
 import ./actions { Actions, settling }
-import ./arcs { Arcs, Setting }
+import ./arcs { Arcs, Remark, Setting }
 import ./pattern { Height, Row }
 
 // There's no peek without a label for it. The children go just above the arcs.
@@ -21,14 +21,14 @@ pub view Recall(
     </p>
     children()
     <Arcs row={answer} takes_focus={true} on.set={on.set(value)}/>
-    <p class="aside average">
+    <Remark class="average" longest="Your throws average 3 2/7, just right for 3 objects.">
       "Your throws average " <b>{arcs.average(answer)}</b>
       if answer.sum() == objects * answer.size {
         ", just right for {objects} objects."
       } else {
         ", but {objects} objects need {objects}."
       }
-    </p>
+    </Remark>
     <Actions>
       if peek_label is some(label) {
         <button type="button" on.click={on.peek()}>{label}</button>

@@ -7,6 +7,7 @@ header ~ :global(.arcs) { --rung: 1.85rem }
 
 footer { display: flex; flex: 1; flex-direction: column; gap: 0.5rem; outline: none }
 
-/* Room is kept for a long story and the button. If the page's height changed, the arcs could scroll. */
-.story { min-height: 3lh; font-size: 0.95rem; line-height: 1.35 }
+.story { font-size: 0.95rem; line-height: 1.35 }
+
+/* Room is kept for the button. If the page's height changed, the arcs could scroll. */
 footer :global(.actions) { min-height: 2.9rem }

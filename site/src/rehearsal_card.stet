@@ -1,11 +1,12 @@
 // The card on which the player makes up patterns for Wilf.
 import ./actions { Actions }
-import ./arcs { AddThrow, Arcs, RemoveThrow }
+import ./arcs { AddThrow, Arcs, Remark, RemoveThrow }
 import ./pattern { Row }
 import ./props { Prop }
 import ./rehearsal
 import ./tempo
 import ./timeline { Timeline }
+import ./trouble { Trouble }
 
 data Trick { key name: Text, throws: Row }
 
@@ -16,6 +17,11 @@ const tricks = [
   Trick { name: "Tower", throws: [7, 5, 3, 1] },
   Trick { name: "Flash", throws: [5, 5, 5, 0, 0] },
 ]
+
+// Every throw of the longest row comes down at once. The beat has a digit to spare, since the real
+// headline is in bold.
+const pileup = Trouble.collision(10, List.filled_by(rehearsal.longest_row, object => object))
+const longest_story = "{pileup.headline()} {pileup.told(Prop.all)}"
 
 pub view RehearsalCard() {
   <header>
@@ -42,7 +48,7 @@ pub view RehearsalCard() {
 
   // The footer takes the focus when its button goes, so a keyboard player keeps their place.
   <footer tabindex="-1">
-    <p class="aside story" role="status">
+    <Remark class="story" role="status" longest={longest_story}>
       if rehearsal.wilf.trouble is some(trouble) {
         <b>{trouble.headline()}</b>
         " {trouble.told(Prop.all)}"
@@ -51,7 +57,7 @@ pub view RehearsalCard() {
         <b>"That works!"</b>
         " The throws average {objects}, so it takes {objects.with_noun("object", "objects")}."
       }
-    </p>
+    </Remark>
     <Actions>
       if tempo.is_paused {
         <button class="primary" on.click={rehearsal.let_him_juggle()}>"Let him juggle"</button>

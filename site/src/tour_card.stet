@@ -2,7 +2,7 @@
 // length.
 import icons { Icon }
 import ./actions { Actions, settling }
-import ./arcs { AddThrow, RemoveThrow }
+import ./arcs { AddThrow, Remark, RemoveThrow }
 import ./critic
 import ./playbill { FollowTheAction, Offerings, Watching }
 import ./recall { Recall }
@@ -40,8 +40,25 @@ pub view TourCard() {
     :recalling => <Answer/>
     :missed | :solved | :revealed => <TownVerdict/>
   }
+  <SaveWarning/>
+}
+
+const warning = "The tour couldn’t be saved, so a reload may lose it."
+
+// Setting an arc saves the tour, which can end the warning. Its room stays until the arcs go.
+view SaveWarning() {
+  var keeps_room = false
+
+  task keep_room {
+    restart on trunk.has_failed, touring.phase
+
+    @keeps_room = touring.phase == :recalling and (@keeps_room or trunk.has_failed)
+  }
+
   if trunk.has_failed {
-    <p class="aside unsaved" role="alert">"The tour couldn’t be saved, so a reload may lose it."</p>
+    <p class="aside unsaved" role="alert">{warning}</p>
+  } else if @keeps_room {
+    <Remark class="was-unsaved" longest={warning}></Remark>
   }
 }
 
