@@ -117,3 +117,32 @@ test "a win that has room saves each act's best from any window, whatever came b
   tab.reload()
   expect first_three(tab) == [3, 2, 3]
 }
+
+const warning = "Your roses couldn’t be saved, so a reload may lose them."
+
+fn alerts(tab: BrowserTab) -> List<Text> { tab.texts(css("[role=alert]")) }
+
+test "a win that can't be saved says so, and the next win with room saves both" {
+  tab = player.take_a_seat()
+  tab.set_storage_full(true)
+  player.answer(tab, player.study(tab, 2))
+  expect tab.is_visible("You win 3 roses.") and alerts(tab) == [warning]
+  tab.set_storage_full(false)
+  tab.click("Next act")
+  player.answer(tab, player.study(tab, 3))
+  expect tab.is_visible("Bravo!") and alerts(tab) == []
+  tab.reload()
+  expect first_three(tab) == [3, 3, 0]
+}
+
+test "a win that adds nothing to the kept roses has no warning, even with the store full" {
+  tab = player.take_a_seat()
+  player.answer(tab, player.study(tab, 2))
+  expect tab.is_visible("Bravo!") and alerts(tab) == []
+  tab.set_storage_full(true)
+  tab.click("Encore")
+  throws = player.study(tab, 2)
+  for button in ["Peek (costs a rose)", "I’ve got it"] { tab.click(button) }
+  player.answer(tab, throws)
+  expect tab.is_visible("You win 2 roses.") and alerts(tab) == []
+}
