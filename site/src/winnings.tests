@@ -1,3 +1,4 @@
+import random
 import test_tabs { BrowserTab, css, open_blank_tab }
 import ./player
 
@@ -145,4 +146,54 @@ test "a win that adds nothing to the kept roses has no warning, even with the st
   for button in ["Peek (costs a rose)", "I’ve got it"] { tab.click(button) }
   player.answer(tab, throws)
   expect tab.is_visible("You win 2 roses.") and alerts(tab) == []
+}
+
+// A window that's opened now shows what a reload would.
+fn would_a_reload_lose_roses(tab: BrowserTab) -> Bool {
+  fresh = player.take_a_seat()
+  (shown, kept) = (first_three(tab), first_three(fresh))
+  fresh.close()
+  [0, 1, 2].any(act => kept[act] < shown[act])
+}
+
+test "\"Bravo!\" warns just when a reload would lose roses, whatever the store and other windows do" {
+  set_time_limit(120s)
+  theirs: List<Text?> = [
+    none,
+    "null",
+    `{"best":{"opener":9,"mime":1}}`,
+    `{"best":{"opener":2,"waltz":2}}`,
+    `{"best":{"opener":3,"waltz":3,"mime":3}}`,
+  ]
+  tab = player.take_a_seat()
+  var rng = random.new(each(1..=3)), outcomes = Set<Bool>()
+  for _ in 0..10 {
+    act = 1 + rng.below(3)
+    for ticket in [8, act] { player.choose_ticket(tab, ticket) }
+    throws = player.study(tab, min(act + 1, 3))
+    for _ in 0..rng.below(3) {
+      for button in ["Send Wilf on", "Try again"] {
+        tab.click(button)
+        expect alerts(tab) == []
+      }
+    }
+
+    if rng.chance(0.3) {
+      tab.store(:local, "roses", theirs[rng.below(5)], is_heard: false)
+    }
+
+    tab.set_storage_full(rng.chance(0.6))
+    player.answer(tab, throws)
+    tab.set_storage_full(false)
+
+    // The card is read at the win, and again after another window may have saved.
+    for is_later in [false, true] {
+      if is_later and rng.chance(0.5) { tab.store(:local, "roses", theirs[rng.below(5)]) }
+      would_lose = would_a_reload_lose_roses(tab)
+      expect tab.is_visible("Bravo!") and alerts(tab) == if would_lose { [warning] } else { [] }
+      outcomes.add(would_lose)
+    }
+  }
+
+  expect outcomes.size == 2
 }
