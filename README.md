@@ -30,6 +30,8 @@ throw peaks on the line that has its number. A 0 is an empty hand.
   her own first throw.
 - A right answer wins three roses. Each peek or miss costs one, though never the last, and being
   told the answer wins none. The browser keeps each act's best.
+- An act's "Bravo!" warns that a reload may lose the roses just when some ticket shows more than the
+  browser has kept. Play goes on, and the next win that can be saved keeps them all.
 - An act's round in progress waits while you visit another act or Rehearsal, but is lost on a reload.
 - An act whose saved roses are damaged or out of range starts again with none, and the others keep
   theirs, as long as the text is still JSON. The next win sets the old text aside, under
@@ -209,6 +211,8 @@ touring.stet, trunk.stet). Which button makes which move is only tested.
   if the act gives help.
 - That only a right answer is awarded its roses, and saving them, also from two windows, when the
   browser has no room, and when what was saved is damaged or out of range.
+- That "Bravo!" warns just when a reload would lose roses. That's compared with what a fresh window
+  shows, as the store fills and other windows save.
 - That the towns match the Tour's table, that each of a town's lengths comes up, and that the shuffler
   finds a fresh loop. A page test wins all twelve towns by eye.
 - That making her throws comes to the same as writing her loop once or several whole times. That's

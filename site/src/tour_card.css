@@ -22,7 +22,6 @@ hgroup { grid-column: 1 / -1 }
 
 .ending { margin-top: auto }
 .triumph { color: var(--velvet) }
-.unsaved, .was-unsaved { font-size: 0.85rem }
 
 @media (max-width: 24rem) {
   .route span { width: 0.45rem; height: 0.45rem }

@@ -8,6 +8,7 @@ import ./performer { Performer }
 import ./roses { RoseRow }
 import ./show
 import ./timeline { Timeline }
+import ./winnings
 
 pub view Verdict() {
   live answer = show.round.answer
@@ -21,6 +22,11 @@ pub view Verdict() {
     else => {}
   }
   if show.round.phase != :revealed { <Prize/> }
+  if show.round.phase == :solved and winnings.has_unsaved_roses {
+    <p class="aside unsaved" role="alert">
+      "Your roses couldn’t be saved, so a reload may lose them."
+    </p>
+  }
   if show.round.is_over() { <WaysOn/> } else { <WaysBack/> }
 }
 

@@ -16,6 +16,10 @@ fn first_three(tab: BrowserTab) -> List<Int> {
   [1, 2, 3].map(place => player.roses_on_ticket(tab, place))
 }
 
+const warning = "Your roses couldn’t be saved, so a reload may lose them."
+
+fn alerts(tab: BrowserTab) -> List<Text> { tab.texts(css("[role=alert]")) }
+
 test "saved roses are shown, and those for an act that isn't on the program are passed over" {
   tab = come_back_with(`{"best":{"opener":3,"mime":1,"sword_swallowing":2}}`)
   expect first_three(tab) == [3, 0, 1]
@@ -87,7 +91,7 @@ test "the show goes on when the roses can't be saved, and the player is told" {
   tab.set_storage_full(true)
   player.answer(tab, player.study(tab, 2))
   expect tab.is_visible("Bravo!") and first_three(tab) == [3, 0, 0]
-  expect tab.has_text(css("[role=alert]"), "couldn't be saved")
+  expect alerts(tab) == [warning]
 }
 
 test "after a failed save and another window's win, the next win is saved" {
@@ -118,10 +122,6 @@ test "a win that has room saves each act's best from any window, whatever came b
   tab.reload()
   expect first_three(tab) == [3, 2, 3]
 }
-
-const warning = "Your roses couldn’t be saved, so a reload may lose them."
-
-fn alerts(tab: BrowserTab) -> List<Text> { tab.texts(css("[role=alert]")) }
 
 test "a win that can't be saved says so, and the next win with room saves both" {
   tab = player.take_a_seat()
