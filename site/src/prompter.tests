@@ -306,3 +306,41 @@ test "a press on an out-of-date card neither lists a loop nor takes one off the 
   choose_ticket(tab, 1)
   expect encore_in_act_seven(tab) == told
 }
+
+// Goes to a ticket by the arrow keys, which choose every ticket on the way.
+fn walk(tab: BrowserTab, from: Int, to: Int) {
+  tab.focus(css("[role=tab][aria-selected=true]"))
+  for _ in 0..(to - from).abs() {
+    tab.press(if to > from { "right" } else { "left" })
+  }
+}
+
+test "a loop that's brought back waits through a visit to Rehearsal by the arrow keys" {
+  set_time_limit(120s)
+  tab = take_a_seat(7)
+  told = be_told(tab)
+  tab.click("Encore")
+  _ = win(tab, 7)
+  tab.click("Encore")
+  walk(tab, 7, player.rehearsal_ticket)
+  walk(tab, player.rehearsal_ticket, 7)
+  expect win(tab, 7) == told and tab.is_visible("You win 3 roses.")
+  tab.click("Encore")
+  expect win(tab, 7) != told
+}
+
+test "\"Next act\" picks up a brought-back loop that was never started, and takes no other" {
+  set_time_limit(120s)
+  tab = player.take_a_seat()
+  be_told_in(tab, 2, "4 4 1")
+  be_told_in(tab, 3, "5 3 1")
+  for _ in 0..2 {
+    choose_ticket(tab, 1)
+    _ = win(tab, 1)
+    tab.click("Next act")
+  }
+
+  expect win(tab, 2) == "4 4 1"
+  tab.click("Next act")
+  expect win(tab, 3) == "5 3 1"
+}
