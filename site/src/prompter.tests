@@ -1,3 +1,4 @@
+import random
 import test_tabs { BrowserTab, css }
 import ./player { choose_ticket }
 import ./prompt_book { name_of }
@@ -343,4 +344,50 @@ test "\"Next act\" picks up a brought-back loop that was never started, and take
   expect win(tab, 2) == "4 4 1"
   tab.click("Next act")
   expect win(tab, 3) == "5 3 1"
+}
+
+test "every brought-back loop is there to play, whichever tickets come first" {
+  set_time_limit(120s)
+  tab = player.take_a_seat()
+  var rng = random.new(each(1..=3)), owed = Map<Int, Text>()
+  for act in [4, 5, 7] {
+    choose_ticket(tab, act)
+    owed[act] = be_told(tab)
+    tab.click("Encore")
+    _ = win(tab, act)
+    tab.click("Encore")
+  }
+
+  var here = 7
+  for _ in 0..8 {
+    there = 1 + rng.below(player.tour_ticket)
+    if rng.chance(0.5) { walk(tab, here, there) } else { choose_ticket(tab, there) }
+    here = there
+  }
+
+  for act, told in owed {
+    if not owed.has(act - 1) and rng.chance(0.5) {
+      choose_ticket(tab, act - 1)
+      _ = win(tab, act - 1)
+      tab.click("Next act")
+    } else {
+      choose_ticket(tab, act)
+    }
+
+    expect win(tab, act) == told and tab.is_visible("You win 3 roses.")
+  }
+}
+
+test "an unstarted round waits just if its loop was brought back, and a reload loses it" {
+  (is_brought_back, reloads) = each((true, false), (true, true), (false, false))
+  tab = take_a_seat(7)
+  _ = if is_brought_back { be_told(tab) } else { win(tab, 7) }
+  tab.click("Encore")
+  _ = win(tab, 7)
+  tab.click("Encore")
+  offered = tab.texts(css(".offerings"))
+  choose_ticket(tab, 8)
+  if reloads { tab.reload() }
+  choose_ticket(tab, 7)
+  expect (tab.texts(css(".offerings")) == offered) == (is_brought_back and not reloads)
 }
