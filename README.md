@@ -33,6 +33,7 @@ throw peaks on the line that has its number. A 0 is an empty hand.
 - An act's "Bravo!" warns that a reload may lose the roses just when some ticket shows more than the
   browser has kept. Play goes on, and the next win that can be saved keeps them all.
 - An act's round in progress waits while you visit another act or Rehearsal, but is lost on a reload.
+  An unstarted round is dropped when you choose another act, unless its loop was brought back.
 - An act whose saved roses are damaged or out of range starts again with none, and the others keep
   theirs, as long as the text is still JSON. The next win sets the old text aside, under
   "roses.replaced", or under "roses.unread" if none of it could be read.
@@ -97,11 +98,13 @@ A loop that you were told comes back for another go. Nothing on the page says th
 - None of those five deals the loop of the verdict on which it's pressed, even by making it up. So a
   loop never comes straight back, and no loop is dealt twice in one tour. A loop that's passed over
   for either reason keeps its place.
-- Choosing a ticket never draws on the list, and nor does a **Next act** that picks up a round in
-  progress. If a ticket happens to make up a listed loop, that loop stays listed, even if you win.
+- Choosing a ticket never draws on the list, and nor does a **Next act** that picks up a waiting
+  round. If a ticket happens to make up a listed loop, that loop stays listed, even if you win.
 - She may start anywhere in the loop, and the objects are drawn afresh. The round is shown, judged
-  and scored like any other, and a town's is saved like any other. If you leave an act before
-  starting it, its round is dropped as usual, and the loop doesn't go back on the list.
+  and scored like any other, and a town's is saved like any other.
+- An act's round with a loop brought back waits for you even if you haven't started it. Its ticket or
+  **Next act** picks it up, just as they do a round in progress, and a reload loses it. Picking up
+  isn't a deal, so the round keeps its loop even if you've just played the same one in another act.
 
 ## The rules, and how they're checked
 
@@ -174,6 +177,8 @@ Loops that come back (prompt_book.stet, round.stet, tour.stet):
   That a round asks for every loop that it could take is only tested.
 - **A round that's given a loop from the list has that loop, and keeps the same rules as any other.**
   It starts with three roses in an act, or with the tour's chances in a town.
+- An act's new round is marked to wait just if its loop was brought back, and stays marked until it's
+  over. That the page keeps a marked round, and picks it up, is only tested.
 
 A few things are proved of the page itself, about which of its moves may do what (app.stet, show.stet,
 touring.stet, trunk.stet). Which button makes which move is only tested.
@@ -225,6 +230,7 @@ touring.stet, trunk.stet). Which button makes which move is only tested.
   other could both go ahead.
 - That the page lists just the loops that were told, in the window that pressed and until a reload,
   that each of the five buttons brings one back, and that its card reads as any other.
+- That a loop which is brought back in an act is there to play, whichever tickets come first.
 - That a listed loop which suits is passed over only if it was just played, or was already dealt in
   that tour, and that it can come back from any of its throws.
 - That just a tour with twelve wins gets the closing line and the celebration, which is drawn behind

@@ -73,6 +73,14 @@ pub fn choose_ticket(tab: BrowserTab, place: Int) {
   tab.click(css("[role=tab]:nth-child({place})"))
 }
 
+// Goes to a ticket by the arrow keys, which choose every ticket on the way.
+pub fn walk(tab: BrowserTab, from: Int, to: Int) {
+  tab.focus(css("[role=tab][aria-selected=true]"))
+  for _ in 0..(to - from).abs() {
+    tab.press(if to > from { "right" } else { "left" })
+  }
+}
+
 pub const rehearsal_ticket = 9
 pub const tour_ticket = 10
 

@@ -79,14 +79,7 @@ test "every round in progress waits as it was left, wherever the player goes and
   tab.set_frame_rate(4)
   var as_left = Map<Int, List<Text>>(), here = 1
   for place in player.wandering() {
-    if uses_keyboard {
-      tab.focus(css("[role=tab][aria-selected=true]"))
-      for _ in 0..(place - here).abs() {
-        tab.press(if place > here { "right" } else { "left" })
-      }
-    } else {
-      player.choose_ticket(tab, place)
-    }
+    if uses_keyboard { player.walk(tab, here, place) } else { player.choose_ticket(tab, place) }
 
     here = place
     if as_left.get(place) is some(state) {

@@ -1,6 +1,6 @@
 import random
 import test_tabs { BrowserTab, css }
-import ./player { choose_ticket }
+import ./player { choose_ticket, walk }
 import ./prompt_book { name_of }
 import ./tourist { shower, standing }
 
@@ -306,14 +306,6 @@ test "a press on an out-of-date card neither lists a loop nor takes one off the 
   expect standing(tab) == (7, 2, 6) and tab.stored(:local, "tour") == replayed
   choose_ticket(tab, 1)
   expect encore_in_act_seven(tab) == told
-}
-
-// Goes to a ticket by the arrow keys, which choose every ticket on the way.
-fn walk(tab: BrowserTab, from: Int, to: Int) {
-  tab.focus(css("[role=tab][aria-selected=true]"))
-  for _ in 0..(to - from).abs() {
-    tab.press(if to > from { "right" } else { "left" })
-  }
 }
 
 test "a loop that's brought back waits through a visit to Rehearsal by the arrow keys" {

@@ -14,6 +14,7 @@ pub type Round {
   pub readonly act: Act,
   pub readonly pattern: Pattern,
   pub readonly offerings: List<Prop>,
+  is_brought_back: Bool,
   pub readonly answer: Row,
   pub readonly phase: Phase = :ready,
   // What a right answer would win now.
@@ -39,11 +40,16 @@ pub type Round {
   claim every method {
     if @phase == :ready { old @phase == :ready }
   }
+  // A round that would wait for the player goes on doing so until it's over.
+  claim every method {
+    if old @waits() { @waits() or @is_over() }
+  }
 
 // The arcs start level, at the average height.
 pub fn Round.new(act: Act, just_seen: Row?, edit rng: Rng, brought_back: Pattern? = none) -> Round {
   require if brought_back is some(pattern) { act.can_deal(pattern, just_seen) }
   claim if brought_back is some(pattern) { result.pattern == pattern }
+  claim result.waits() == (brought_back is not none)
   claim result.act == act and result.phase == :ready and result.prize == 3
   claim stays_within(result.pattern.throws, act.lowest, act.highest)
   claim not loops.repeats_itself(result.pattern.throws)
@@ -56,11 +62,20 @@ pub fn Round.new(act: Act, just_seen: Row?, edit rng: Rng, brought_back: Pattern
   pattern = brought_back else act.compose(just_seen, edit rng)
   answer = List.filled(act.beats, act.objects)
   proof loops.level_throws_repeat(answer, pattern.throws)
-  Round { act, pattern, offerings: props.collect(act.objects, edit rng), answer }
+  Round {
+    act,
+    pattern,
+    offerings: props.collect(act.objects, edit rng),
+    is_brought_back: brought_back is not none,
+    answer,
+  }
 }
 
 pub fn Round.is_over(self) -> Bool { @phase is :solved | :revealed }
-pub fn Round.is_in_progress(self) -> Bool { @phase != :ready and not @is_over() }
+
+// Whether it's kept while the player is in another act. A loop that was brought back has left the
+// list, so its round is kept even before it starts.
+pub fn Round.waits(self) -> Bool { not @is_over() and (@phase != :ready or @is_brought_back) }
 
 // Any look after the first costs a rose.
 pub fn Round.watch(edit self) {

@@ -16,7 +16,7 @@ pub var wilf: Performer? = none
 
 data Scene { round: Round, madame: Performer, wilf: Performer? }
 
-// The other acts that the player has left partway through.
+// The rounds that the player has left in other acts.
 var waiting = Map<Act, Scene>()
 
 // From the start of the act, she juggles the pattern that the answer is judged against. Once it's
@@ -48,11 +48,11 @@ fn begin(act: Act, brought_back: Pattern?) {
   @wilf = none
 }
 
-// A round in progress waits for the player to come back, since the arrow keys choose every act on
-// the way to another ticket.
+// A round that matters to the player waits for them to come back, since the arrow keys choose every
+// act on the way to another ticket.
 pub fn go_to(act: Act) {
   if act == @round.act { return }
-  if @round.is_in_progress() {
+  if @round.waits() {
     @waiting[@round.act] = Scene { round: @round, madame: @madame, wilf: @wilf }
   }
 
