@@ -2,18 +2,18 @@
 // Reads the page's pixels with forced colors, in the dark scheme and in the light.
 import { withPage } from "./support/chromium.mjs";
 
-// How far apart two shades have to be, out of 255, to be told apart at a glance.
-const plainly = 100;
+const plainlyDiffer = (first, second) => first.some((part, at) => Math.abs(part - second[at]) > 100);
+const middleOf = items => items[items.length >> 1];
 
 function pixelsApart(first, second) {
   const others = second.flat();
-  return first.flat().filter((shade, at) => Math.abs(shade - others[at]) > plainly).length;
+  return first.flat().filter((pixel, at) => plainlyDiffer(pixel, others[at])).length;
 }
 
 // How much of the countdown's width is filled, along its middle.
 async function barLength(tab) {
-  const rows = await tab.picture("progress"), middle = rows[rows.length >> 1];
-  return middle.filter(shade => Math.abs(shade - rows[0][0]) > plainly).length / (middle.length - 6);
+  const rows = await tab.picture("progress"), middle = middleOf(rows);
+  return middle.filter(pixel => plainlyDiffer(pixel, rows[0][0])).length / (middle.length - 6);
 }
 
 async function winTownOne(tab) {
@@ -31,6 +31,26 @@ async function winTownOne(tab) {
 
   await tab.click("Send Wilf on");
   await tab.click("Next town");
+}
+
+// Every state that's shown without words: where it is, and an attribute's value with and without it.
+const marks = [
+  ["the time left", "progress", "value", "0.6", "0.5"],
+  ["a won town", ".route :nth-child(6)", "class", "won", ""],
+  ["this town", ".route :nth-child(6)", "class", "here", ""],
+  ["this town's win", ".route :nth-child(6)", "class", "won here", "here"],
+  ["a spent chance", ".chances > span", "class", "spent", ""],
+  ["an unwon rose", ".program .rose-row > g", "class", "missing", ""],
+  ["the chosen ticket", "[role=tab]", "aria-selected", "true", "false"],
+  ["a switch that's on", "[aria-label='Slow motion']", "aria-pressed", "true", "false"],
+];
+
+async function pictureWith(tab, selector, attribute, value) {
+  await tab.run((selector, attribute, value) => {
+    document.querySelector(selector).setAttribute(attribute, value);
+    for (const animation of document.getAnimations()) animation.cancel();
+  }, selector, attribute, value);
+  return tab.picture(selector);
 }
 
 for (const scheme of ["dark", "light"]) {
@@ -56,7 +76,14 @@ for (const scheme of ["dark", "light"]) {
 
     await winTownOne(tab);
     const won = await tab.picture(".route :nth-child(1)"), unwon = await tab.picture(".route :nth-child(3)");
-    const middleOf = rows => [[rows[rows.length >> 1][rows[0].length >> 1]]];
-    expect(pixelsApart(middleOf(won), middleOf(unwon)) === 1, "town 1's dot looks like town 3's");
+    expect(plainlyDiffer(middleOf(middleOf(won)), middleOf(middleOf(unwon))), "town 1's dot looks like town 3's");
+
+    await tab.click("Start the act");
+    await tab.click("Pause");
+    for (const [name, selector, attribute, on, off] of marks) {
+      const shown = await pictureWith(tab, selector, attribute, on);
+      const apart = pixelsApart(shown, await pictureWith(tab, selector, attribute, off));
+      expect(apart >= 20, `${name} plainly changes only ${apart} pixels`);
+    }
   });
 }

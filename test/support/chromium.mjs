@@ -57,7 +57,7 @@ function tabOf(send) {
     return Boolean(button);
   }, name);
 
-  // Rows of pixels for an element and its outline, each from 0 for black to 255 for white.
+  // Rows of pixels for an element and its outline, each as its red, green and blue.
   async function picture(selector) {
     const clip = await run(selector => {
       const { x, y, width, height } = document.querySelector(selector).getBoundingClientRect();
@@ -68,10 +68,11 @@ function tabOf(send) {
     return run(async png => {
       const image = await createImageBitmap(new Blob([Uint8Array.from(atob(png), c => c.charCodeAt(0))]));
       const canvas = new OffscreenCanvas(image.width, image.height).getContext("2d");
-      canvas.filter = "grayscale(1)";
       canvas.drawImage(image, 0, 0);
-      return Array.from({ length: image.height }, (_, y) =>
-        [...canvas.getImageData(0, y, image.width, 1).data].filter((_, at) => at % 4 === 0));
+      return Array.from({ length: image.height }, (_, y) => {
+        const row = canvas.getImageData(0, y, image.width, 1).data;
+        return Array.from({ length: image.width }, (_, x) => [...row.slice(4 * x, 4 * x + 3)]);
+      });
     }, data);
   }
 
