@@ -9,7 +9,7 @@ It's a page of HTML and SVG, written in Stet. Stet's pages are experimental, and
 been tried in Chromium.
 
     stet run --watch    # serves the page, and prints its address (needs Node 22.15 or later)
-    stet test           # runs the tests
+    stet test           # runs the tests, and with --scripts the check of forced colors too
     stet prove          # proves the claims
     stet release        # writes the site to site/dist
 
@@ -42,6 +42,8 @@ throw peaks on the line that has its number. A 0 is an empty hand.
 - Act I has just two loops, so its encores take them in turn. It's the lesson, and she calls them out
   anyway.
 - A ticket's unwon roses are drawn in outline. On a phone, the tickets take two rows.
+- With forced colors, dark or light, the countdown's bar and a won town's dot are filled in the color
+  of the text.
 - In **Rehearsal**, Wilf tries any row of up to five throws.
 - Pause, slow motion and the band, which plays a note for each height, cost nothing.
 - Pause leaves the stage in view. It's how a learner studies a throw. Nothing on a paused stage
@@ -237,6 +239,8 @@ touring.stet, trunk.stet). Which button makes which move is only tested.
   the jugglers, shows on a phone and keeps still during a pause.
 - That a town can be played by keyboard, and that seven arcs and two full placards fit a phone. How
   plain the unwon roses are was only checked in pictures.
+- That the countdown, the towns' dots, the chances, the roses, the chosen ticket and a switch show
+  their state with forced colors. test/forced_colors.mjs reads their pixels in both schemes.
 
 The band's notes and the words for a screen reader are tested as data, but nobody has listened to them.
 A test's browser skips CSS animations, so the tests see only that a paused stage has the class which
@@ -244,7 +248,7 @@ stops them. That the curtain, roses and audience then keep still was checked by 
 
 ## The code
 
-It's all in site/src.
+It's all in site/src, apart from the script in test/.
 
 | Part | Files |
 |-|-|

@@ -33,7 +33,7 @@ async function winTownOne(tab) {
   await tab.click("Next town");
 }
 
-// Every state that's shown without words: where it is, and an attribute's value with and without it.
+// The states that are shown without words: where each is, and an attribute's value with and without it.
 const marks = [
   ["the time left", "progress", "value", "0.6", "0.5"],
   ["a won town", ".route :nth-child(6)", "class", "won", ""],

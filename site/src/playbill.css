@@ -17,3 +17,11 @@
   .countdown { order: -2 }
   .offerings ~ :global(.actions) { order: -1 }
 }
+
+/* Forced colors paint over any background that isn't one of the system's own. */
+@media (forced-colors: active) {
+  .countdown progress { height: 0.6rem; border: 1px solid; appearance: none }
+  .countdown progress::-webkit-progress-bar { height: 100% }
+  .countdown progress::-webkit-progress-value { height: 100%; border-radius: 0; background: CanvasText }
+  .countdown progress::-moz-progress-bar { background: CanvasText }
+}

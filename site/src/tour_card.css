@@ -26,3 +26,7 @@ hgroup { grid-column: 1 / -1 }
 @media (max-width: 24rem) {
   .route span { width: 0.45rem; height: 0.45rem }
 }
+
+@media (forced-colors: active) {
+  .route .won { background: CanvasText }
+}
