@@ -56,6 +56,33 @@ test "one act's damaged roses don't cost another act's" {
   expect tab.stored(:local, "roses.replaced") == damaged
 }
 
+test "text that names an act twice is unreadable, though a count that's out of range costs just its act" {
+  (damaged, waltz, set_aside) = each(
+    (`{"best":{"opener":1,"opener":3,"waltz":3}}`, 0, "roses.unread"),
+    (`{"best":{"opener":9,"waltz":3}}`, 3, "roses.replaced"),
+  )
+  tab = come_back_with(damaged)
+  expect first_three(tab) == [0, waltz, 0]
+  player.answer(tab, player.study(tab, 2))
+  tab.reload()
+  expect first_three(tab) == [3, waltz, 0] and tab.stored(:local, set_aside) == damaged
+}
+
+test "a name that's given twice makes the text unreadable, wherever it is" {
+  (before, after) = each(
+    (`{"best":{"waltz":3,`, `}}`),
+    (`{"best":{"waltz":3,"mime":{`, `}}}`),
+    (`{"best":{"waltz":3},`, `}`),
+    (`{"best":{"waltz":3},"notes":[{`, `}]}`),
+  )
+  for first in [`"opener":1`, `"opener":3`, `"opener":9`] {
+    expect Bouquet.from_saved(before + first + after)?.roses_for(:waltz) == 3
+    for second in [`"opener":3`, `"\u006fpener":3`] {
+      expect Bouquet.from_saved(before + first + "," + second + after) is none
+    }
+  }
+}
+
 test "every sound entry is read, whichever other is damaged and however" {
   spoiled = Act.all[each(0..8)]
   for damage in ["4", "-1", "1.5", "99999999999999999999", `"3"`, "null", "true", "[2]", `{}`] {
