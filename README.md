@@ -35,8 +35,9 @@ throw peaks on the line that has its number. A 0 is an empty hand.
 - An act's round in progress waits while you visit another act or Rehearsal, but is lost on a reload.
   An unstarted round is dropped when you choose another act, unless its loop was brought back.
 - An act whose saved roses are damaged or out of range starts again with none, and the others keep
-  theirs, as long as the text is still JSON. The next win sets the old text aside, under
-  "roses.replaced", or under "roses.unread" if none of it could be read.
+  theirs, as long as the text can be read. It can't if it isn't JSON, gives a name twice, has half
+  of a surrogate pair or nests over 100 levels deep, and then no act has any. The next win sets the
+  old text aside, under "roses.replaced", or under "roses.unread" if none of it could be read.
 - The eight acts can be played in any order, and an **Encore** deals another pattern. She calls
   out her throws at first, then only leaves trails, and in two acts gives no help at all.
 - Act I has just two loops, so its encores take them in turn. It's the lesson, and she calls them out
@@ -217,7 +218,7 @@ touring.stet, trunk.stet). Which button makes which move is only tested.
 - That after a miss, her placard hides both her numbers and their colors, and she leaves trails only
   if the act gives help.
 - That only a right answer is awarded its roses, and saving them, also from two windows, when the
-  browser has no room, and when what was saved is damaged or out of range.
+  browser has no room, and when what was saved is damaged, out of range or gives a name twice.
 - That "Bravo!" warns just when a reload would lose roses. That's compared with what a fresh window
   shows, as the store fills and other windows save.
 - That the towns match the Tour's table, that each of a town's lengths comes up, and that the shuffler

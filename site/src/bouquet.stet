@@ -8,13 +8,14 @@ pub const all_roses = most_roses * Act.all.size
 pub data Bouquet { best: Map<Text, Roses> = Map() }
 pub Bouquet is Json
 
+// Text that gives a name twice is unreadable, since nothing can settle which was meant.
 pub fn Bouquet.from_saved(saved: Str) -> Bouquet? {
-  json.try_decode<Bouquet>(saved) else salvage(saved)
+  document = try json.parse_object(saved)
+  json.try_decode<Bouquet>(saved) else salvage(document)
 }
 
 // The entries that are sound, if there are any, so that a damaged one doesn't cost the others.
-fn salvage(saved: Str) -> Bouquet? {
-  document = try json.parse_object(saved)
+fn salvage(document: json.Doc) -> Bouquet? {
   var best = Map<Text, Roses>()
   for entry in try document.at("best").as_object() {
     count = entry.value.as_int() else continue
