@@ -87,6 +87,8 @@ The tenth ticket is twelve towns, played in order on three chances.
 - If the browser can't save, the tour plays on in that window, and the card says so. If a look or an
   answer can't be saved, an older save of that round is erased, since a reload would give it again.
   That tour then lasts only as long as its window, unless a later save works.
+- A saved verdict isn't erased. So after a failed save, a reload may go back to the last saved verdict,
+  with the chances that it had, even if the tour has since been lost.
 
 ## Loops that come back
 

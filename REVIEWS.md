@@ -79,3 +79,5 @@ I saw each of these. The three questions above are still open.
 I also tried the limit on two presses at once, which the ticket lets stand. With a wrong answer sent in
 one window and a peek within 2 ms in another, the peek undid the miss in 6 tries of 20. One chance was
 spent, and the arcs were open again. At 10 ms apart or more, it never did in 20 tries.
+
+The owner has since settled all eight questions, and README.md has the rules. The Gazette stays as it is.

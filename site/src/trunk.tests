@@ -114,6 +114,20 @@ test "a look or an answer that couldn't be saved isn't given again by a reload" 
   expect standing(tab) == (1, if is_kept { 2 } else { 3 }, 0)
 }
 
+test "after a failed save, a reload goes back to the last saved verdict" {
+  tab = tourist.set_out()
+  tourist.win(tab)
+  tab.set_storage_full(true)
+  for button in ["Next town", "Play it again", "Play it again"] {
+    tab.click(button)
+    tourist.miss(tab)
+  }
+
+  expect buttons(tab) == ["New tour"] and tab.is_visible(css(".unsaved"))
+  reload(tab)
+  expect tab.is_visible("Bravo!") and standing(tab) == (1, 3, 1)
+}
+
 test "a look, an answer and a chance in one window count in the other" {
   (first, second) = (tourist.set_out(), tourist.set_out())
   expect first.texts(css(".playbill")) == second.texts(css(".playbill"))
