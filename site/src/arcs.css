@@ -66,7 +66,7 @@ input:focus-visible + .knob { outline: 2px solid #fff; outline-offset: 2px }
 
 .remark { display: grid }
 .remark::after { content: attr(data-longest); visibility: hidden }
-.remark > span, .remark::after { grid-area: 1 / 1 }
+.remark > :global(p), .remark::after { grid-area: 1 / 1 }
 
 @media (max-width: 52rem), (max-height: 47rem) {
   .arcs { --rung: 1.7rem }

@@ -75,10 +75,10 @@ pub view Arcs(row: Row, on.set: Setting, takes_focus: Bool = false) {
   </div>
 }
 
-// Words under the arcs that change as they're set. Room is kept for the longest, since the arcs
-// could scroll if the page's height changed.
-pub view Remark(longest: Str, children: view(), ...p) {
-  <p class="aside remark" data-longest={longest} ...><span>children()</span></p>
+// A paragraph under the arcs that changes as they're set. Room is kept for the longest, since the
+// arcs could scroll if the page's height changed.
+pub view Remark(longest: Str, children: view(), ...div) {
+  <div class="aside remark" data-longest={longest} ...>children()</div>
 }
 
 pub view RemoveThrow(row: Row, on.remove) {

@@ -22,12 +22,14 @@ pub view Recall(
     children()
     <Arcs row={answer} takes_focus={true} on.set={on.set(value)}/>
     <Remark class="average" longest="Your throws average 3 2/7, just right for 3 objects.">
-      "Your throws average " <b>{arcs.average(answer)}</b>
-      if answer.sum() == objects * answer.size {
-        ", just right for {objects} objects."
-      } else {
-        ", but {objects} objects need {objects}."
-      }
+      <p>
+        "Your throws average " <b>{arcs.average(answer)}</b>
+        if answer.sum() == objects * answer.size {
+          ", just right for {objects} objects."
+        } else {
+          ", but {objects} objects need {objects}."
+        }
+      </p>
     </Remark>
     <Actions>
       if peek_label is some(label) {

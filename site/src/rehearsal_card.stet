@@ -48,15 +48,17 @@ pub view RehearsalCard() {
 
   // The footer takes the focus when its button goes, so a keyboard player keeps their place.
   <footer tabindex="-1">
-    <Remark class="story" role="status" longest={longest_story}>
-      if rehearsal.wilf.trouble is some(trouble) {
-        <b>{trouble.headline()}</b>
-        " {trouble.told(Prop.all)}"
-      } else {
-        objects = rehearsal.wilf.performance.objects.size
-        <b>"That works!"</b>
-        " The throws average {objects}, so it takes {objects.with_noun("object", "objects")}."
-      }
+    <Remark class="story" longest={longest_story}>
+      <p role="status">
+        if rehearsal.wilf.trouble is some(trouble) {
+          <b>{trouble.headline()}</b>
+          " {trouble.told(Prop.all)}"
+        } else {
+          objects = rehearsal.wilf.performance.objects.size
+          <b>"That works!"</b>
+          " The throws average {objects}, so it takes {objects.with_noun("object", "objects")}."
+        }
+      </p>
     </Remark>
     <Actions>
       if tempo.is_paused {
