@@ -1,4 +1,4 @@
-import ./prompt_book { pattern_of }
+import ./rows { pattern_of }
 
 // This follows the brief's words, and shares nothing with the code that makes patterns.
 fn lands_twice_on_a_beat(throws: [Height]) -> Bool {

@@ -17,8 +17,7 @@ test "she warms up for as long as it takes to read the card" {
 
 test "she warms up with level throws that keep all of the act's objects going" {
   (ticket, objects) = each((2, 3), (5, 4), (8, 5))
-  tab = player.take_a_seat()
-  player.choose_ticket(tab, ticket)
+  tab = player.take_a_seat(ticket: ticket)
   expect player.count_throws(tab, "madame", 5) == List.filled(5, objects)
   expect tab.count(css(".object")) == objects
 }
@@ -52,8 +51,7 @@ test "a loop of any length goes round five times once the objects are in, and th
 }
 
 test "what she calls, and what a screen reader hears, is what she throws" {
-  tab = player.take_a_seat()
-  player.choose_ticket(tab, 2)
+  tab = player.take_a_seat(ticket: 2)
   tab.click("Start the act")
   throws = player.count_throws(tab, "madame", 3)
 
@@ -97,7 +95,7 @@ test "on a small phone, nothing spills out and the stage comes back into view" {
   tab = player.take_a_seat()
   tab.resize(340, 600)
   player.choose_ticket(tab, 7)
-  for button in ["Start the act", "I’ve got it", "Send Wilf on"] {
+  for button in player.to_a_miss {
     tab.click(button)
     expect not tab.overflows_horizontally(css("html"))
   }

@@ -13,10 +13,7 @@ fn arcs_on_a_phone(ticket: Int) -> BrowserTab {
   tab.visit("/")
   tab.set_frame_rate(10)
   player.choose_ticket(tab, ticket)
-  if ticket != player.rehearsal_ticket {
-    for button in ["Start the act", "I’ve got it"] { tab.click(button) }
-  }
-
+  if ticket != player.rehearsal_ticket { player.skip_to_arcs(tab) }
   wait(1s)
   tab
 }

@@ -48,7 +48,7 @@ test "a won tour is celebrated after a reload too, but not on other tickets or i
 
 test "a tour that's lost in town 12 isn't celebrated" {
   tab = tourist.come_back_to(tourist.last_town().replace(`"chances":2`, `"chances":1`))
-  tourist.miss(tab)
+  player.miss(tab)
   expect tab.texts(css(".ending")) == ["The tour is over, with 11 towns won."]
   expect tab.count(css(".celebration")) == 0
 }

@@ -4,9 +4,11 @@ import test_tabs { BrowserTab, css, open_tab, wait }
 
 pub const beat = 600ms
 
-pub fn take_a_seat() -> BrowserTab {
+// Opens the page, and chooses the ticket at that place if one is given.
+pub fn take_a_seat(ticket: Int? = none) -> BrowserTab {
   tab = open_tab("/")
   tab.set_frame_rate(10)
+  if ticket is some(place) { choose_ticket(tab, place) }
   tab
 }
 
@@ -57,6 +59,20 @@ pub fn study(tab: BrowserTab, beats: Int) -> List<Int> {
   tab.click("I’ve got it")
   throws
 }
+
+// The presses that get through a new round without learning her loop, in an act or a town. They
+// leave the arcs level, which is never the answer.
+pub const to_the_arcs: List<Text> = ["Start the act", "I’ve got it"]
+pub const to_a_miss: List<Text> = to_the_arcs + ["Send Wilf on"]
+pub const to_the_answer: List<Text> = to_a_miss + ["Tell me the answer"]
+
+fn click_each(tab: BrowserTab, buttons: [Text]) {
+  for button in buttons { tab.click(button) }
+}
+
+pub fn skip_to_arcs(tab: BrowserTab) { click_each(tab, to_the_arcs) }
+pub fn miss(tab: BrowserTab) { click_each(tab, to_a_miss) }
+pub fn give_up(tab: BrowserTab) { click_each(tab, to_the_answer) }
 
 pub fn set_arcs(tab: BrowserTab, throws: [Int]) {
   for at, height in throws { tab.type("Throw {at + 1}", "{height}") }

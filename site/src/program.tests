@@ -57,8 +57,7 @@ test "each visit is dealt afresh" {
 }
 
 test "a player with only a keyboard can go to rehearsal and come back to their arcs" {
-  tab = player.take_a_seat()
-  player.choose_ticket(tab, 2)
+  tab = player.take_a_seat(ticket: 2)
   _ = player.study(tab, 3)
   player.set_arcs(tab, [6, 1, 2])
   tab.focus(css("[role=tab][aria-selected=true]"))
@@ -74,7 +73,7 @@ fn state_of_play(tab: BrowserTab) -> List<Text> { tab.texts(css(".playbill, .pla
 test "every round in progress waits as it was left, wherever the player goes and however" {
   set_time_limit(120s)
   uses_keyboard = each(false, true)
-  moves = ["Start the act", "I’ve got it", "Send Wilf on", "Try again", "Peek (costs a rose)"]
+  moves = player.to_a_miss + ["Try again", "Peek (costs a rose)"]
   tab = player.take_a_seat()
   tab.set_frame_rate(4)
   var as_left = Map<Int, List<Text>>(), here = 1
@@ -107,8 +106,7 @@ test "an act whose round is over is dealt afresh on the next visit" {
 }
 
 test "going on to the next act picks up a round that was left there, and only once" {
-  tab = player.take_a_seat()
-  player.choose_ticket(tab, 2)
+  tab = player.take_a_seat(ticket: 2)
   player.set_arcs(tab, player.study(tab, 3))
   player.choose_ticket(tab, 1)
   player.answer(tab, player.study(tab, 2))

@@ -1,18 +1,5 @@
-import json
 import ./loops { spelled }
-
-pub fn pattern_of(throws: [Int]) -> Pattern {
-  objects = throws.sum() / throws.size
-  json.try_decode<Pattern>(
-    "\{\"throws\":{json.encode(throws.map(height => height))},\"objects\":{objects}}"
-  ) else panic("it can't be juggled")
-}
-
-// A loop's name, which is the same from every starting point.
-pub fn name_of(throws: [Int]) -> Text {
-  turns = List.filled_by(throws.size, start => throws[start..] + throws[..start])
-  turns.map(turn => turn.map(height => "{height}").join(" ")).sorted()[throws.size - 1]
-}
+import ./rows { name_of, pattern_of }
 
 // The last two have the same heights, in another order.
 const tricks: List<List<Int>> = [[5, 1], [4, 4, 1], [5, 3, 1], [6, 4, 5, 1, 4], [6, 4, 1, 4, 5]]

@@ -1,7 +1,7 @@
 import random
 import test_tabs { BrowserTab, css }
-import ./player { choose_ticket, walk }
-import ./prompt_book { name_of }
+import ./player { choose_ticket, take_a_seat, walk }
+import ./rows { name_of }
 import ./tourist { shower, standing }
 
 with test_tabs
@@ -9,24 +9,14 @@ with test_tabs
 // The length of each act's loop, by its ticket.
 const beats = [0, 2, 3, 3, 4, 4, 3, 5, 4]
 
-fn take_a_seat(ticket: Int) -> BrowserTab {
-  tab = player.take_a_seat()
-  choose_ticket(tab, ticket)
-  tab
-}
-
 fn her_loop(tab: BrowserTab) -> Text {
   name_of(
     tab.texts(css(".placard-madame .throw")).map(shown => shown.to_int() else panic("it's secret"))
   )
 }
 
-// Level arcs are never her loop.
 fn be_told(tab: BrowserTab) -> Text {
-  for button in ["Start the act", "I’ve got it", "Send Wilf on", "Tell me the answer"] {
-    tab.click(button)
-  }
-
+  player.give_up(tab)
   her_loop(tab)
 }
 
@@ -45,7 +35,7 @@ fn card(tab: BrowserTab) -> Text {
 
 test "a told loop comes back at the second encore, once, and wins three roses" {
   set_time_limit(120s)
-  tab = take_a_seat(7)
+  tab = take_a_seat(ticket: 7)
   (usual, offered) = (card(tab), tab.texts(css(".offerings")))
   told = be_told(tab)
   tab.click("Encore")
@@ -66,7 +56,7 @@ test "a told loop comes back at the second encore, once, and wins three roses" {
 }
 
 test "two told loops come back in the order in which they were told" {
-  tab = take_a_seat(7)
+  tab = take_a_seat(ticket: 7)
   first = be_told(tab)
   tab.click("Encore")
   second = be_told(tab)
@@ -77,7 +67,7 @@ test "two told loops come back in the order in which they were told" {
 }
 
 test "a loop that gets away again comes back again, after the others" {
-  tab = take_a_seat(7)
+  tab = take_a_seat(ticket: 7)
   var told = List<Text>()
   for _ in 0..5 {
     told.push(be_told(tab))
@@ -89,7 +79,7 @@ test "a loop that gets away again comes back again, after the others" {
 
 test "a loop that was missed but never told, or told before a reload, isn't brought back" {
   set_time_limit(120s)
-  tab = take_a_seat(7)
+  tab = take_a_seat(ticket: 7)
   var passed = ""
   if each(false, true) {
     passed = be_told(tab)
@@ -110,7 +100,7 @@ test "a loop that was missed but never told, or told before a reload, isn't brou
 }
 
 test "neither a ticket nor picking up a round in progress takes a loop off the list" {
-  tab = take_a_seat(7)
+  tab = take_a_seat(ticket: 7)
   told = be_told(tab)
   for ticket in [6, 7] { choose_ticket(tab, ticket) }
   waiting = player.study(tab, 5)
@@ -141,7 +131,7 @@ fn be_told_in(tab: BrowserTab, act: Int, wanted: Str) {
 
 test "\"Next act\" brings back the older of two loops that suit it" {
   set_time_limit(120s)
-  tab = player.take_a_seat()
+  tab = take_a_seat()
   be_told_in(tab, 2, "4 4 1")
   be_told_in(tab, 3, "5 3 1")
   choose_ticket(tab, 1)
@@ -154,7 +144,7 @@ test "\"Next act\" brings back the older of two loops that suit it" {
 
 test "a loop waits for an act that allows its heights" {
   set_time_limit(120s)
-  tab = player.take_a_seat()
+  tab = take_a_seat()
   be_told_in(tab, 3, "6 1 2")
   choose_ticket(tab, 1)
   _ = win(tab, 1)
@@ -166,7 +156,7 @@ test "a loop waits for an act that allows its heights" {
 
 test "a loop that's told again keeps its place, but that verdict doesn't bring it back" {
   set_time_limit(120s)
-  tab = player.take_a_seat()
+  tab = take_a_seat()
   for told in ["4 4 1", "5 3 1", "5 2 2", "4 4 1"] { be_told_in(tab, 2, told) }
   for (button, act, told) in [
     ("Encore", 2, "5 3 1"), ("Next act", 3, "4 4 1"), ("Encore", 3, "5 2 2"),
@@ -183,7 +173,7 @@ fn join_tour(tab: BrowserTab, throws: Str) {
 }
 
 fn miss_town(tab: BrowserTab) -> Text {
-  tourist.miss(tab)
+  player.miss(tab)
   her_loop(tab)
 }
 
@@ -195,21 +185,21 @@ fn win_town(tab: BrowserTab) -> Text {
 
 test "an act's loop comes back in a town, and is saved like any other" {
   set_time_limit(120s)
-  tab = player.take_a_seat()
+  tab = take_a_seat()
   be_told_in(tab, 2, "5 3 1")
   join_tour(tab, "[4,2]")
   expect win_town(tab) == "4 2"
   tab.click("Next town")
   expect standing(tab) == (2, 3, 1)
   if each(false, true) { tourist.reload(tab) }
-  for button in ["Start the act", "I’ve got it"] { tab.click(button) }
+  player.skip_to_arcs(tab)
   expect tab.texts(css(".knob")) == ["3", "3", "3"]
   tourist.answer(tab, [3, 1, 5])
   expect tab.is_visible("Bravo!") and standing(tab) == (2, 3, 2)
 }
 
 test "a town's loop comes back in an act" {
-  tab = player.take_a_seat()
+  tab = take_a_seat()
   join_tour(tab, "[4,4,1]")
   expect miss_town(tab) == "4 4 1"
   choose_ticket(tab, 1)
@@ -219,10 +209,10 @@ test "a town's loop comes back in an act" {
 }
 
 test "\"Play it again\" brings back a loop from elsewhere" {
-  tab = take_a_seat(1)
+  tab = take_a_seat(ticket: 1)
   told = be_told(tab)
   join_tour(tab, "[4,4,1]")
-  tourist.miss(tab)
+  player.miss(tab)
   tab.click("Play it again")
   expect win_town(tab) == told and standing(tab) == (1, 2, 1)
 }
@@ -244,7 +234,7 @@ test "a tour's own misses wait for the next tour, and then come back oldest firs
 }
 
 test "\"New tour\" passes over the loop that its verdict told, even after a visit to an act" {
-  tab = player.take_a_seat()
+  tab = take_a_seat()
   tab.store(
     :local,
     "tour",
@@ -282,7 +272,7 @@ test "of two windows that show a miss, only the one that pressed brings its loop
   set_time_limit(120s)
   first = tourist.come_back_to(seaside("[6,4,5,1,4]"))
   second = tourist.set_out()
-  tourist.miss(first)
+  player.miss(first)
   expect her_loop(second) == "6 4 5 1 4"
   expect encore_in_act_seven(second) != "6 4 5 1 4"
   expect encore_in_act_seven(first) == "6 4 5 1 4"
@@ -310,7 +300,7 @@ test "a press on an out-of-date card neither lists a loop nor takes one off the 
 
 test "a loop that's brought back waits through a visit to Rehearsal by the arrow keys" {
   set_time_limit(120s)
-  tab = take_a_seat(7)
+  tab = take_a_seat(ticket: 7)
   told = be_told(tab)
   tab.click("Encore")
   _ = win(tab, 7)
@@ -324,7 +314,7 @@ test "a loop that's brought back waits through a visit to Rehearsal by the arrow
 
 test "\"Next act\" picks up a brought-back loop that was never started, and takes no other" {
   set_time_limit(120s)
-  tab = player.take_a_seat()
+  tab = take_a_seat()
   be_told_in(tab, 2, "4 4 1")
   be_told_in(tab, 3, "5 3 1")
   for _ in 0..2 {
@@ -340,7 +330,7 @@ test "\"Next act\" picks up a brought-back loop that was never started, and take
 
 test "every brought-back loop is there to play, whichever tickets come first" {
   set_time_limit(120s)
-  tab = player.take_a_seat()
+  tab = take_a_seat()
   var rng = random.new(each(1..=3)), owed = Map<Int, Text>()
   for act in [4, 5, 7] {
     choose_ticket(tab, act)
@@ -372,7 +362,7 @@ test "every brought-back loop is there to play, whichever tickets come first" {
 
 test "an unstarted round waits just if its loop was brought back, and a reload loses it" {
   (is_brought_back, reloads) = each((true, false), (true, true), (false, false))
-  tab = take_a_seat(7)
+  tab = take_a_seat(ticket: 7)
   _ = if is_brought_back { be_told(tab) } else { win(tab, 7) }
   tab.click("Encore")
   _ = win(tab, 7)

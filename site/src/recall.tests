@@ -23,8 +23,7 @@ test "a row can be typed, and keys that aren't heights are passed over" {
 
 test "an arc follows the pointer, and stops at the top" {
   tab = player.take_a_seat()
-  tab.click("Start the act")
-  tab.click("I’ve got it")
+  player.skip_to_arcs(tab)
   wait(500ms)
   box = tab.bounding_box("Throw 2")
   rung = box.height / 8.0
@@ -68,8 +67,7 @@ test "a press that comes just as the curtain drops doesn't send the answer" {
 
 test "a finger that's interrupted leaves its arc where it had got to" {
   tab = player.take_a_seat()
-  tab.click("Start the act")
-  tab.click("I’ve got it")
+  player.skip_to_arcs(tab)
   wait(500ms)
   box = tab.bounding_box("Throw 1")
   rung = box.height / 8.0
@@ -96,7 +94,7 @@ test "on a phone, a double tap that ends a peek leaves the arcs as they were" {
   tab = player.take_a_seat()
   tab.resize(390, 844)
   player.choose_ticket(tab, 2)
-  for button in ["Start the act", "I’ve got it"] { tab.click(button) }
+  player.skip_to_arcs(tab)
   player.set_arcs(tab, [1, 0, 1])
   tab.click("Peek (costs a rose)")
   wait(1s)
@@ -115,7 +113,7 @@ test "no control on a card that has just appeared takes a stray press" {
   tab = player.take_a_seat()
   tab.resize(390, 1200)
   card = css(".playbill")
-  for button in ["Start the act", "I’ve got it", "Send Wilf on", "Tell me the answer", "Encore"] {
+  for button in player.to_the_answer + ["Encore"] {
     tab.click(button)
     (before, box) = (tab.texts(card), tab.bounding_box(card))
     for control in tab.bounding_boxes(css(".playbill button, .playbill input")) {

@@ -64,7 +64,8 @@ test "an average that isn't whole is rounded up to count his objects" {
 
 test "he rehearses with the curtain up, and the act's curtain is still down afterward" {
   tab = player.take_a_seat()
-  for button in ["Start the act", "I’ve got it", "Rehearsal", "Cascade"] { tab.click(button) }
+  player.skip_to_arcs(tab)
+  for button in ["Rehearsal", "Cascade"] { tab.click(button) }
   expect tab.count(css(".curtain.down")) == 0 and tab.count(css(".juggler-madame")) == 0
   expect player.count_throws(tab, "wilf", 2) == [3, 3]
   player.choose_ticket(tab, 1)

@@ -43,8 +43,7 @@ test "nothing of the act shows while the curtain is down" {
 
 test "a miss gives no more help than the act does, until the round is over" {
   (ticket, beats, objects, trails) = each((2, 3, 3, 3), (7, 5, 4, 4), (6, 3, 3, 0), (8, 4, 5, 0))
-  tab = player.take_a_seat()
-  player.choose_ticket(tab, ticket)
+  tab = player.take_a_seat(ticket: ticket)
   throws = player.study(tab, beats)
   tab.set_frame_rate(4)
   tab.click("Send Wilf on")
@@ -66,9 +65,8 @@ test "a miss gives no more help than the act does, until the round is over" {
 }
 
 test "a placard lights the throw that's being made" {
-  tab = player.take_a_seat()
-  player.choose_ticket(tab, 2)
-  for button in ["Start the act", "I’ve got it", "Send Wilf on"] { tab.click(button) }
+  tab = player.take_a_seat(ticket: 2)
+  player.miss(tab)
   wait(player.beat * 2 + 300ms)
   expect tab.count(css(".lit")) == 0
   for place in [1, 2, 3, 1] {
@@ -80,7 +78,7 @@ test "a placard lights the throw that's being made" {
 test "after a miss both play on until the player is ready, and a peek shows her alone" {
   tab = player.take_a_seat()
   tab.set_frame_rate(4)
-  for button in ["Start the act", "I’ve got it", "Send Wilf on"] { tab.click(button) }
+  player.miss(tab)
   wait(20s)
   expect tab.count(css(".juggler")) == 2 and tab.count(css(".curtain.down")) == 0
   tab.click("Try again")
@@ -106,7 +104,7 @@ test "no ticket shows anyone on a stage whose curtain is down" {
     player.choose_ticket(tab, place)
     expect (tab.count(css(".cast *")) == 0) == tab.is_visible("Send Wilf on")
     if tab.is_visible("Start the act") {
-      for button in ["Start the act", "I’ve got it"] { tab.click(button) }
+      player.skip_to_arcs(tab)
 
       // She doesn't vanish before the curtain has hidden her.
       expect tab.count(css(".juggler-madame")) == 1

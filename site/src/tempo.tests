@@ -79,14 +79,13 @@ fn pause_at(tab: BrowserTab, card: Card) {
   tab.store(:local, "roses", none)
   tab.reload()
   if card == :review { player.choose_ticket(tab, 8) }
-  to_a_miss: List<Text> = ["Start the act", "I’ve got it", "Send Wilf on"]
   buttons: List<Text> = match card {
     :introduction => []
-    :watching => to_a_miss[..1]
-    :recall | :won => to_a_miss[..2]
-    :missed => to_a_miss
-    :last_rose => to_a_miss + ["Try again", "Send Wilf on", "Try again"]
-    :told | :review => to_a_miss + ["Tell me the answer"]
+    :watching => ["Start the act"]
+    :recall | :won => player.to_the_arcs
+    :missed => player.to_a_miss
+    :last_rose => player.to_a_miss + ["Try again", "Send Wilf on", "Try again"]
+    :told | :review => player.to_the_answer
     :rehearsal => ["Rehearsal"]
   }
 

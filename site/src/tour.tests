@@ -1,4 +1,4 @@
-import ./prompt_book { pattern_of }
+import ./rows { pattern_of }
 
 type Move = look | win | miss | play_on
 

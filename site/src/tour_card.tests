@@ -24,7 +24,7 @@ test "a tour opens in town 1, and every look lasts 47 beats" {
 
 test "an answer has from one throw to seven" {
   tab = tourist.set_out()
-  for button in ["Start the act", "I’ve got it"] { tab.click(button) }
+  player.skip_to_arcs(tab)
   tourist.set_arcs(tab, [5])
   expect tab.is_disabled("Remove a throw") and tab.is_visible("Your loop: 1 throw")
   for _ in 0..6 { tab.click("Add a throw") }
@@ -90,7 +90,7 @@ test "on a small phone, ten tickets, seven arcs and two full placards all fit" {
   set_time_limit(120s)
   tab = tourist.come_back_to(tourist.last_town())
   tab.resize(340, 600)
-  for button in ["Start the act", "I’ve got it"] {
+  for button in player.to_the_arcs {
     expect not tab.overflows_horizontally(css("html"))
     tab.click(button)
   }

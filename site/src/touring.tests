@@ -10,7 +10,7 @@ test "until the verdict, the page reads the same whether her loop has two throws
     tab = tourist.come_back_to(saved)
     tab.set_frame_rate(5)
     var seen = List<Text>()
-    for button in ["Start the act", "I’ve got it", peek] {
+    for button in player.to_the_arcs + [peek] {
       seen.push(tab.screen())
       tab.click(button)
 
@@ -65,14 +65,17 @@ test "a tour ends with its last chance, and the ticket keeps the most towns won"
   set_time_limit(120s)
   tab = tourist.set_out()
   tourist.win(tab)
-  for button in ["Next town", "Start the act", "I’ve got it", peek] { tab.click(button) }
+  tab.click("Next town")
+  player.skip_to_arcs(tab)
+  tab.click(peek)
   throws = tourist.follow(tab)
   tab.click("I’ve got it")
   tourist.answer(tab, throws)
   tab.click("Next town")
-  tourist.miss(tab)
+  player.miss(tab)
   expect tab.count(css(".ending")) == 0
-  for button in ["Play it again", "Start the act", "I’ve got it"] { tab.click(button) }
+  tab.click("Play it again")
+  player.skip_to_arcs(tab)
   expect standing(tab) == (3, 1, 2) and buttons(tab) == ["Send Wilf on"]
   tab.click("Send Wilf on")
   for _ in 0..2 {
@@ -141,7 +144,7 @@ test "a town can be played with only a keyboard" {
   tab.store(:local, "tour", shower)
   tab.focus(css("[role=tab][aria-selected=true]"))
   tab.press("end")
-  for button in ["Start the act", "I’ve got it"] { reach_and_press(tab, button) }
+  for button in player.to_the_arcs { reach_and_press(tab, button) }
   wait(500ms)
   for key in ["shift+tab", "enter", "enter", "shift+tab", "enter", "tab", "tab"] { tab.press(key) }
   for key in ["1", "5", "1", "5"] { tab.press(key) }

@@ -4,11 +4,7 @@ import ./player
 
 pub const peek = "Peek (costs a chance)"
 
-pub fn set_out() -> BrowserTab {
-  tab = player.take_a_seat()
-  player.choose_ticket(tab, player.tour_ticket)
-  tab
-}
+pub fn set_out() -> BrowserTab { player.take_a_seat(ticket: player.tour_ticket) }
 
 pub fn reload(tab: BrowserTab) {
   tab.reload()
@@ -62,11 +58,6 @@ pub fn answer(tab: BrowserTab, throws: [Int]) {
 }
 
 pub fn win(tab: BrowserTab) { answer(tab, study(tab)) }
-
-// Level arcs are never her loop.
-pub fn miss(tab: BrowserTab) {
-  for button in ["Start the act", "I’ve got it", "Send Wilf on"] { tab.click(button) }
-}
 
 // The town, the chances left, and the number on the ticket.
 pub fn standing(tab: BrowserTab) -> (Int, Int, Int) {

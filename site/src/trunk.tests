@@ -87,7 +87,7 @@ test "the tour plays on when it can't be saved, and is saved once there's room" 
   player.choose_ticket(tab, player.tour_ticket)
   tourist.win(tab)
   tab.click("Next town")
-  tourist.miss(tab)
+  player.miss(tab)
   for ticket in [1, player.tour_ticket] { player.choose_ticket(tab, ticket) }
   expect standing(tab) == (2, 2, 1) and tab.is_visible(css(".unsaved"))
   tab.set_storage_full(false)
@@ -120,7 +120,7 @@ test "after a failed save, a reload goes back to the last saved verdict" {
   tab.set_storage_full(true)
   for button in ["Next town", "Play it again", "Play it again"] {
     tab.click(button)
-    tourist.miss(tab)
+    player.miss(tab)
   }
 
   expect buttons(tab) == ["New tour"] and tab.is_visible(css(".unsaved"))

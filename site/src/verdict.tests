@@ -22,8 +22,7 @@ test "Wilf juggles the answer as it was given, and she starts a right one where 
 }
 
 test "at a Bravo they move as one, and her placard still reads as the story does" {
-  tab = player.take_a_seat()
-  player.choose_ticket(tab, 7)
+  tab = player.take_a_seat(ticket: 7)
   throws = player.study(tab, 5)
   player.answer(tab, throws[2..] + throws[..2])
   hers = player.written(throws)
@@ -65,10 +64,9 @@ test "the objects that the card names are the ones that collide" {
 }
 
 test "when three objects collide, the card names all three" {
-  tab = player.take_a_seat()
-  player.choose_ticket(tab, 2)
+  tab = player.take_a_seat(ticket: 2)
   billed = tab.texts(css(".offerings figcaption"))
-  for button in ["Start the act", "I’ve got it"] { tab.click(button) }
+  player.skip_to_arcs(tab)
   player.answer(tab, [4, 3, 2])
   (first, second, third) = (drawn_as(tab, 0), drawn_as(tab, 1), drawn_as(tab, 2))
   expect billed == ["The audience offers {props.listed([first, second, third])}."]
@@ -103,9 +101,8 @@ test "giving up tells the answer, and the encore is a different loop" {
 }
 
 test "with five objects, the arcs, the verdict and the chart all count five" {
-  tab = player.take_a_seat()
-  player.choose_ticket(tab, 8)
-  for button in ["Start the act", "I’ve got it"] { tab.click(button) }
+  tab = player.take_a_seat(ticket: 8)
+  player.skip_to_arcs(tab)
   expect tab.texts(css(".knob")) == ["5", "5", "5", "5"]
   expect tab.texts(css(".average")) == ["Your throws average 5, just right for 5 objects."]
   tab.click("Send Wilf on")
@@ -118,10 +115,7 @@ test "the first act has two loops, so its encores take them in turn" {
   tab = player.take_a_seat()
   var was_shower: Bool? = none
   for _ in 0..8 {
-    for button in ["Start the act", "I’ve got it", "Send Wilf on", "Tell me the answer"] {
-      tab.click(button)
-    }
-
+    player.give_up(tab)
     is_shower = tab.texts(css(".placard-madame .throw")).has("5")
     expect was_shower != is_shower
     was_shower = is_shower
