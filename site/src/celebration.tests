@@ -1,5 +1,6 @@
 import test_tabs { BrowserTab, css, wait }
 import ./player
+import ./saves { SavedTour, last_town }
 import ./tourist { buttons }
 
 with test_tabs
@@ -7,7 +8,7 @@ with test_tabs
 const hers = [7, 7, 7, 7, 7, 0, 0]
 
 fn in_last_town() -> BrowserTab {
-  tourist.come_back_to(tourist.last_town().replace("ready", "begun"))
+  tourist.come_back_to(SavedTour { ..last_town, progress: "begun" })
 }
 
 // Where each firework and each scrap of confetti is drawn.
@@ -47,7 +48,7 @@ test "a won tour is celebrated after a reload too, but not on other tickets or i
 }
 
 test "a tour that's lost in town 12 isn't celebrated" {
-  tab = tourist.come_back_to(tourist.last_town().replace(`"chances":2`, `"chances":1`))
+  tab = tourist.come_back_to(SavedTour { ..last_town, chances: 1 })
   player.miss(tab)
   expect tab.texts(css(".ending")) == ["The tour is over, with 11 towns won."]
   expect tab.count(css(".celebration")) == 0

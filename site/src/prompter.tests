@@ -2,7 +2,8 @@ import random
 import test_tabs { BrowserTab, css }
 import ./player { choose_ticket, take_a_seat, walk }
 import ./rows { name_of }
-import ./tourist { shower, standing }
+import ./saves { SavedTour }
+import ./tourist { standing }
 
 with test_tabs
 
@@ -166,9 +167,9 @@ test "a loop that's told again keeps its place, but that verdict doesn't bring i
   }
 }
 
-// Goes to a tour that's about to start town 1 with these throws. There's no reload.
-fn join_tour(tab: BrowserTab, throws: Str) {
-  tab.store(:local, "tour", shower.replace("[5,1]", throws))
+// Goes to a saved tour without a reload, which would empty the list.
+fn join_tour(tab: BrowserTab, saved: SavedTour) {
+  tourist.store(tab, saved)
   choose_ticket(tab, player.tour_ticket)
 }
 
@@ -187,7 +188,7 @@ test "an act's loop comes back in a town, and is saved like any other" {
   set_time_limit(120s)
   tab = take_a_seat()
   be_told_in(tab, 2, "5 3 1")
-  join_tour(tab, "[4,2]")
+  join_tour(tab, SavedTour { throws: [4, 2] })
   expect win_town(tab) == "4 2"
   tab.click("Next town")
   expect standing(tab) == (2, 3, 1)
@@ -200,7 +201,7 @@ test "an act's loop comes back in a town, and is saved like any other" {
 
 test "a town's loop comes back in an act" {
   tab = take_a_seat()
-  join_tour(tab, "[4,4,1]")
+  join_tour(tab, SavedTour { throws: [4, 4, 1] })
   expect miss_town(tab) == "4 4 1"
   choose_ticket(tab, 1)
   _ = win(tab, 1)
@@ -211,7 +212,7 @@ test "a town's loop comes back in an act" {
 test "\"Play it again\" brings back a loop from elsewhere" {
   tab = take_a_seat(ticket: 1)
   told = be_told(tab)
-  join_tour(tab, "[4,4,1]")
+  join_tour(tab, SavedTour { throws: [4, 4, 1] })
   player.miss(tab)
   tab.click("Play it again")
   expect win_town(tab) == told and standing(tab) == (1, 2, 1)
@@ -235,12 +236,7 @@ test "a tour's own misses wait for the next tour, and then come back oldest firs
 
 test "\"New tour\" passes over the loop that its verdict told, even after a visit to an act" {
   tab = take_a_seat()
-  tab.store(
-    :local,
-    "tour",
-    shower.replace("[5,1]", "[4,4,1]").replace(`"chances":3`, `"chances":1`),
-  )
-  choose_ticket(tab, player.tour_ticket)
+  join_tour(tab, SavedTour { throws: [4, 4, 1], chances: 1 })
   expect miss_town(tab) == "4 4 1"
   choose_ticket(tab, 1)
   newer = be_told(tab)
@@ -252,12 +248,12 @@ test "\"New tour\" passes over the loop that its verdict told, even after a visi
 }
 
 // A saved tour in town 7, whose loop would suit act VII.
-fn seaside(throws: Str) -> Text {
-  shower
-    .replace("little_fumbling", "herring_sands")
-    .replace("[]", "[{List.filled(6, "[4,2]").join(",")}]")
-    .replace(`[5,1],"objects":3`, "{throws},\"objects\":4")
-    .replace(`"teapot"`, `"teapot","duck"`)
+const seaside = SavedTour {
+  town: "herring_sands",
+  earlier: List.filled(6, [4, 2]),
+  throws: [6, 4, 5, 1, 4],
+  objects: 4,
+  offerings: ["shoe", "turnip", "teapot", "duck"],
 }
 
 // Wins a round of act VII, and says what its encore deals.
@@ -270,7 +266,7 @@ fn encore_in_act_seven(tab: BrowserTab) -> Text {
 
 test "of two windows that show a miss, only the one that pressed brings its loop back" {
   set_time_limit(120s)
-  first = tourist.come_back_to(seaside("[6,4,5,1,4]"))
+  first = tourist.come_back_to(seaside)
   second = tourist.set_out()
   player.miss(first)
   expect her_loop(second) == "6 4 5 1 4"
@@ -280,20 +276,23 @@ test "of two windows that show a miss, only the one that pressed brings its loop
 
 test "a press on an out-of-date card neither lists a loop nor takes one off the list" {
   set_time_limit(120s)
-  tab = tourist.come_back_to(seaside("[0,7,5,1,7]").replace("ready", "begun"))
-  missed = seaside("[0,7,5,1,7]").replace("ready", "missed").replace(`"chances":3`, `"chances":2`)
-  tab.store(:local, "tour", missed, is_heard: false)
+  begun = SavedTour { ..seaside, throws: [0, 7, 5, 1, 7], progress: "begun" }
+  tab = tourist.come_back_to(begun)
+  tourist.store(tab, SavedTour { ..begun, chances: 2, progress: "missed" }, is_heard: false)
   tab.click("Send Wilf on")
   choose_ticket(tab, 7)
   told = be_told(tab)
   choose_ticket(tab, player.tour_ticket)
-  replayed = missed
-    .replace("missed", "ready")
-    .replace("0,7,5,1,7", "5,3,5,5,2")
-    .replace("]],", "],[0,7,5,1,7]],")
-  tab.store(:local, "tour", replayed, is_heard: false)
+  replayed = SavedTour {
+    ..seaside,
+    chances: 2,
+    earlier: begun.earlier + [begun.throws],
+    throws: [5, 3, 5, 5, 2],
+  }
+
+  tourist.store(tab, replayed, is_heard: false)
   tab.click("Play it again")
-  expect standing(tab) == (7, 2, 6) and tab.stored(:local, "tour") == replayed
+  expect standing(tab) == (7, 2, 6) and tourist.is_stored(tab, replayed)
   choose_ticket(tab, 1)
   expect encore_in_act_seven(tab) == told
 }

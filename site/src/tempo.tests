@@ -1,5 +1,6 @@
 import test_tabs { BrowserTab, css, open_blank_tab, wait }
 import ./player
+import ./saves { SavedTour }
 import ./tourist
 
 with test_tabs
@@ -185,10 +186,7 @@ test "on every card of the Tour, only a look or sending Wilf on ends a pause" {
     ("missed", 2, false),
     ("missed", 0, false),
   )
-  saved = tourist.shower
-    .replace("ready", progress)
-    .replace(`"chances":3`, "\"chances\":{chances}")
-    .replace("[3,3,3]", if progress == "won" { "[5,1]" } else { "[4,2]" })
+  saved = SavedTour { progress, chances, answer: if progress == "won" { [5, 1] } else { [4, 2] } }
   tab = tourist.come_back_to(saved)
   tab.set_frame_rate(2)
   if is_peeking { tab.click(tourist.peek) }
@@ -198,7 +196,7 @@ test "on every card of the Tour, only a look or sending Wilf on ends a pause" {
   buttons = buttons_on(tab)[13..]
   expect buttons.size == tab.count(css(".playbill button"))
   for button in buttons {
-    tab.store(:local, "tour", saved)
+    tourist.store(tab, saved)
     tourist.reload(tab)
     if is_peeking { tab.click(tourist.peek) }
     tab.click("Pause")

@@ -1,5 +1,6 @@
 import test_tabs { css, wait }
 import ./player { beat }
+import ./saves
 import ./tourist { buttons, peek, standing }
 
 with test_tabs
@@ -88,7 +89,7 @@ test "a look waits while the player visits other tickets, and so does an act's" 
 
 test "on a small phone, ten tickets, seven arcs and two full placards all fit" {
   set_time_limit(120s)
-  tab = tourist.come_back_to(tourist.last_town())
+  tab = tourist.come_back_to(saves.last_town)
   tab.resize(340, 600)
   for button in player.to_the_arcs {
     expect not tab.overflows_horizontally(css("html"))

@@ -1,12 +1,13 @@
 import test_tabs { BrowserTab, css, wait }
 import ./player { beat }
-import ./tourist { buttons, peek, reload, shower, standing }
+import ./saves { SavedTour }
+import ./tourist { buttons, peek, reload, standing }
 
 with test_tabs
 
 test "until the verdict, the page reads the same whether her loop has two throws or three" {
   var readings = List<List<Text>>()
-  for saved in [Text(shower), shower.replace("[5,1]", "[5,3,1]")] {
+  for saved in [SavedTour { throws: [5, 1] }, SavedTour { throws: [5, 3, 1] }] {
     tab = tourist.come_back_to(saved)
     tab.set_frame_rate(5)
     var seen = List<Text>()
@@ -36,7 +37,7 @@ test "when she throws 5 1, each answer gets its headline" {
     ([5, 1, 5], "Collision!"),
   ]
   (answer, headline) = answers[each(0..6)]
-  tab = tourist.come_back_to(shower.replace("ready", "begun"))
+  tab = tourist.come_back_to(SavedTour { throws: [5, 1], progress: "begun" })
   tourist.answer(tab, answer)
   expect tab.texts(css(".headline")) == [headline]
   expect standing(tab) == if headline == "Bravo!" { (1, 3, 1) } else { (1, 2, 0) }
@@ -46,7 +47,7 @@ test "when she throws 5 1, each answer gets its headline" {
 
 test "five rounds in the first three towns are five loops, with a reload before each" {
   set_time_limit(120s)
-  tab = tourist.come_back_to(shower)
+  tab = tourist.come_back_to(SavedTour {})
 
   // No two of those towns' seven loops have the same heights.
   var heights = Set<List<Int>>()
@@ -141,7 +142,7 @@ fn reach_and_press(tab: BrowserTab, button: Str) {
 
 test "a town can be played with only a keyboard" {
   tab = player.take_a_seat()
-  tab.store(:local, "tour", shower)
+  tourist.store(tab, SavedTour { throws: [5, 1] })
   tab.focus(css("[role=tab][aria-selected=true]"))
   tab.press("end")
   for button in player.to_the_arcs { reach_and_press(tab, button) }

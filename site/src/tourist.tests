@@ -1,6 +1,7 @@
 // What a player does and sees on the Tour, for the page tests.
 import test_tabs { BrowserTab, css }
 import ./player
+import ./saves { SavedTour }
 
 pub const peek = "Peek (costs a chance)"
 
@@ -11,21 +12,22 @@ pub fn reload(tab: BrowserTab) {
   player.choose_ticket(tab, player.tour_ticket)
 }
 
-// A saved tour, before town 1 starts, in which she throws 5 1.
-pub const shower = `{"town":"little_fumbling","chances":3,"earlier":[],"pattern":{"throws":[5,1],"objects":3},"offerings":["shoe","turnip","teapot"],"answer":[3,3,3],"progress":"ready"}`
-
-// The last town, with two chances and a loop of seven.
-pub fn last_town() -> Text {
-  earlier = List.filled(11, "[4,2]").join(",")
-  `{"town":"great_ovation","chances":2,"earlier":[`
-    + earlier
-    + `],"pattern":{"throws":[7,7,7,7,7,0,0],"objects":5},"offerings":["shoe","teeth","clock","duck","umbrella"],"answer":[5,5,5],"progress":"ready"}`
+// Saves a tour as another window would.
+pub fn store(tab: BrowserTab, saved: SavedTour, is_heard: Bool = true) {
+  tab.store(:local, "tour", saved.text(), is_heard: is_heard)
 }
 
-pub fn come_back_to(saved: Str) -> BrowserTab {
+pub fn is_stored(tab: BrowserTab, saved: SavedTour) -> Bool {
+  tab.stored(:local, "tour") == saved.text()
+}
+
+pub fn come_back_to(saved: SavedTour) -> BrowserTab {
   tab = player.take_a_seat()
-  tab.store(:local, "tour", saved)
+  store(tab, saved)
   reload(tab)
+
+  // The page would have saved a fresh tour over one that it couldn't read.
+  expect is_stored(tab, saved)
   tab
 }
 

@@ -1,7 +1,8 @@
 import random
 import test_tabs { css, wait }
 import ./player
-import ./tourist { buttons, peek, reload, shower, standing }
+import ./saves { SavedTour }
+import ./tourist { buttons, peek, reload, standing }
 
 with test_tabs
 
@@ -27,7 +28,7 @@ test "a reload ends a look, and keeps the round's pattern, objects and arcs" {
 
 test "a reload at a verdict neither undoes it nor counts it again" {
   (last_throw, expected) = each((5, (1, 3, 1)), (6, (1, 2, 0)))
-  tab = tourist.come_back_to(shower.replace("ready", "begun"))
+  tab = tourist.come_back_to(SavedTour { throws: [5, 1], progress: "begun" })
   tourist.answer(tab, [1, last_throw])
   verdict = tab.texts(css(".playbill, .placard"))
   for _ in 0..2 {
@@ -38,35 +39,36 @@ test "a reload at a verdict neither undoes it nor counts it again" {
 
 test "a damaged tour starts afresh, and leaves the roses and the ticket's number alone" {
   set_time_limit(120s)
-  sound = shower.replace("ready", "begun").replace(`"chances":3`, `"chances":2`)
+  sound = SavedTour { chances: 2, progress: "begun" }
   roses = `{"best":{"opener":3}}`
   tab = tourist.come_back_to(sound)
   tab.store(:local, "roses", roses)
   tab.store(:local, "tour.record", "4")
   expect standing(tab) == (1, 2, 4)
-  damage: List<(Text, Text)> = [
-    (sound, "null"),
-    (`"begun"}`, `"beg`),
-    (`,"progress":"begun"`, ""),
-    ("begun", "won"),
-    ("little_fumbling", "atlantis"),
-    ("little_fumbling", "much_dropping"),
-    (`"chances":2`, `"chances":4`),
-    (`"chances":2`, `"chances":0`),
-    ("[5,1]", "[4,3,2]"),
-    ("[5,1]", "[5,3]"),
-    ("[5,1]", "[3,3]"),
-    ("[5,1]", "[6,0]"),
-    ("[5,1]", "[]"),
-    ("[3,3,3]", "[]"),
-    ("[3,3,3]", "[8]"),
-    ("[3,3,3]", "[3,3,3,3,3,3,3,3]"),
-    (`,"teapot"`, ""),
-    ("[]", "[[1,5]]"),
-    ("[]", "[[4,2],[4,2,3],[4,4,1],[5,2,2],[5,3,1],[6,1,2]]"),
+  against_the_rules = [
+    SavedTour { ..sound, progress: "won" },
+    SavedTour { ..sound, town: "atlantis" },
+    SavedTour { ..sound, town: "much_dropping" },
+    SavedTour { ..sound, chances: 4 },
+    SavedTour { ..sound, chances: 0 },
+    SavedTour { ..sound, throws: [4, 3, 2] },
+    SavedTour { ..sound, throws: [5, 3] },
+    SavedTour { ..sound, throws: [3, 3] },
+    SavedTour { ..sound, throws: [6, 0] },
+    SavedTour { ..sound, throws: [] },
+    SavedTour { ..sound, answer: [] },
+    SavedTour { ..sound, answer: [8] },
+    SavedTour { ..sound, answer: List.filled(8, 3) },
+    SavedTour { ..sound, offerings: ["shoe", "turnip"] },
+    SavedTour { ..sound, earlier: [[1, 5]] },
+    SavedTour { ..sound, earlier: [[4, 2], [4, 2, 3], [4, 4, 1], [5, 2, 2], [5, 3, 1], [6, 1, 2]] },
   ]
-  for (was, spoiled) in damage {
-    tab.store(:local, "tour", sound.replace(was, spoiled), is_heard: false)
+
+  // These are no tour at all, one that's cut short, and one that lacks its last field.
+  start = Text(sound.text().strip_suffix(`,"progress":"begun"}`) else panic("it ends otherwise"))
+  malformed: List<Text> = ["null", start + `,"progress":"beg`, start + `}`]
+  for spoiled in malformed + against_the_rules.map(saved => saved.text()) {
+    tab.store(:local, "tour", spoiled, is_heard: false)
     reload(tab)
     expect (spoiled, standing(tab)) == (spoiled, (1, 3, 4))
     expect buttons(tab) == ["Start the act"] and tab.stored(:local, "roses") == roses
@@ -74,7 +76,7 @@ test "a damaged tour starts afresh, and leaves the roses and the ticket's number
 }
 
 test "a damaged number on the ticket doesn't cost the tour, or the towns that it has won" {
-  tab = tourist.come_back_to(shower.replace("[3,3,3]", "[5,1]").replace("ready", "won"))
+  tab = tourist.come_back_to(SavedTour { answer: [5, 1], progress: "won" })
   tab.store(:local, "tour.record", each("13", "-1", "twelve"))
   reload(tab)
   expect standing(tab) == (1, 3, 1) and buttons(tab) == ["Next town"]
@@ -105,9 +107,7 @@ test "a look or an answer that couldn't be saved isn't given again by a reload" 
     ("begun", "Add a throw", true),
     ("missed", "Play it again", true),
   )
-  tab = tourist.come_back_to(
-    shower.replace("ready", progress).replace(`"chances":3`, `"chances":2`)
-  )
+  tab = tourist.come_back_to(SavedTour { chances: 2, progress })
   tab.set_storage_full(true)
   tab.click(button)
   reload(tab)
@@ -154,11 +154,11 @@ test "a look, an answer and a chance in one window count in the other" {
 }
 
 test "a press that comes just after another window's only brings its card up to date" {
-  begun = shower.replace("ready", "begun").replace("[3,3,3]", "[5,1]")
-  missed = shower.replace("ready", "missed").replace(`"chances":3`, `"chances":2`)
-  replayed = missed.replace("missed", "begun").replace("[5,1]", "[4,2]").replace("[]", "[[5,1]]")
+  begun = SavedTour { answer: [5, 1], progress: "begun" }
+  missed = SavedTour { chances: 2, progress: "missed" }
+  replayed = SavedTour { chances: 2, earlier: [[5, 1]], throws: [4, 2], progress: "begun" }
   for (shown, button, theirs) in [
-    (Text(shower), "Start the act", begun),
+    (SavedTour {}, "Start the act", begun),
     (begun, "Send Wilf on", missed),
     (begun, "Send Wilf on", replayed),
     (begun, peek, missed),
@@ -166,9 +166,9 @@ test "a press that comes just after another window's only brings its card up to 
     (missed, "Play it again", replayed),
   ] {
     tab = tourist.come_back_to(shown)
-    tab.store(:local, "tour", theirs, is_heard: false)
+    tourist.store(tab, theirs, is_heard: false)
     tab.click(button)
-    expect tab.stored(:local, "tour") == theirs
+    expect tourist.is_stored(tab, theirs)
     expect buttons(tab).last() == if theirs == missed { "Play it again" } else { "Send Wilf on" }
     tab.close()
   }
