@@ -1,3 +1,4 @@
+// Setting the arcs, and keeping them still on the screen while they're set.
 import random
 import test_tabs { BrowserTab, css, open_blank_tab, wait }
 import ./player
@@ -43,6 +44,28 @@ fn touch(tab: BrowserTab, beat: Int, x: F64, height: F64, finger: Int = 1) {
 fn slide(tab: BrowserTab, beat: Int, x: F64, height: F64, finger: Int = 1) {
   to = point(tab, beat, x, height)
   tab.finger_move(panel, to.0, to.1, finger: finger)
+}
+
+test "a row can be typed, and keys that aren't heights are passed over" {
+  tab = player.take_a_seat()
+  _ = player.study(tab, 2)
+  for key in ["6", "9", "x", "ctrl+2", "0"] { tab.press(key) }
+  expect tab.texts(css(".knob")) == ["6", "0"] and tab.is_focused("Throw 1")
+}
+
+test "an arc follows the pointer, and stops at the top" {
+  tab = player.take_a_seat()
+  player.skip_to_arcs(tab)
+  wait(500ms)
+  box = tab.bounding_box("Throw 2")
+  rung = box.height / 8.0
+  tab.point_at("Throw 2", box.width / 2.0, rung * 4.5)
+  tab.pointer_down()
+  tab.point_at("Throw 2", box.width / 2.0, rung * 6.5)
+  expect tab.texts(css(".knob")) == ["3", "1"]
+  tab.point_at("Throw 2", box.width / 2.0, -30.0)
+  tab.pointer_up()
+  expect tab.texts(css(".knob")) == ["3", "7"]
 }
 
 test "a tap beside a knob and near an arc's edge sets that arc" {
@@ -104,6 +127,19 @@ test "two fingers each drag their own arc, as far as its top or its foot" {
   expect row_shown(tab) == [7, 3, 5]
 }
 
+test "a finger that's interrupted leaves its arc where it had got to" {
+  tab = player.take_a_seat()
+  player.skip_to_arcs(tab)
+  wait(500ms)
+  box = tab.bounding_box("Throw 1")
+  rung = box.height / 8.0
+  tab.finger_down("Throw 1", box.width / 2.0, rung * 4.5)
+  tab.finger_move("Throw 1", box.width / 2.0, rung * 1.5)
+  tab.cancel_touch()
+  tab.point_at("Throw 1", box.width / 2.0, rung * 7.5)
+  expect tab.texts(css(".knob")) == ["6", "3"]
+}
+
 test "the arcs stay where they are as their average changes" {
   tab = arcs_on_a_phone(each(3, player.tour_ticket))
   at_rest = tab.bounding_box(panel)
@@ -146,4 +182,30 @@ test "the arcs stay where they are as the Tour's warning comes and goes" {
     expect_no_shift(tab, 0, height)
     expect tab.is_visible(css(".unsaved")) == is_full
   }
+}
+
+test "the arcs don't shift as \"Let him juggle\" comes and goes, even with the page scrolled to its end" {
+  (width, height) = each((1280, 800), (1280, 600), (390, 844), (340, 600))
+  tab = player.take_a_seat()
+  tab.resize(width, height)
+  tab.click("Rehearsal")
+  for button in ["Pause", "Let him juggle"] {
+    tab.focus(button)
+    tab.scroll_by(css(".playbill"), 0.0, 2000.0)
+    arcs = tab.bounding_box(panel)
+    tab.press("enter")
+    expect tab.is_visible("Let him juggle") == (button == "Pause")
+    expect tab.bounding_box(panel) == arcs
+  }
+}
+
+test "on a phone, the arcs don't shift as a long story gives way to a short one" {
+  tab = player.take_a_seat()
+  tab.resize(390, 844)
+  for button in ["Rehearsal", "Flash"] { tab.click(button) }
+  player.set_arcs(tab, [7, 6, 5, 4, 3])
+  tab.scroll_by(css(".playbill"), 0.0, 2000.0)
+  arcs = tab.bounding_box(panel)
+  tab.click("Flash")
+  expect tab.bounding_box(panel) == arcs
 }

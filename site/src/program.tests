@@ -3,28 +3,6 @@ import ./player { roses_on_ticket }
 
 with test_tabs
 
-test "roses are won, kept after a reload, and lead on to the next act" {
-  tab = player.take_a_seat()
-  throws = player.study(tab, 2)
-  tab.click("Peek (costs a rose)")
-  tab.click("I’ve got it")
-  player.answer(tab, throws)
-  expect tab.count(css(".thrown-rose")) == 2 and tab.texts(css(".prize")) == ["You win 2 roses."]
-  tab.reload()
-  expect [1, 2].map(place => roses_on_ticket(tab, place)) == [2, 0]
-  expect tab.texts(css("h2")) == ["The Greengrocer’s Waltz"]
-}
-
-test "a miss costs a rose, and being told the answer wins none" {
-  tab = player.take_a_seat()
-  _ = player.study(tab, 2)
-  player.answer(tab, [7, 7])
-  expect tab.texts(css(".prize")) == ["You can still win 2 roses."]
-  tab.click("Tell me the answer")
-  expect tab.count(css(".prize")) == 0 and tab.count(css(".thrown-rose")) == 0
-  expect roses_on_ticket(tab, 1) == 0
-}
-
 test "choosing the act that's already on doesn't throw the round away" {
   tab = player.take_a_seat()
   _ = player.study(tab, 2)
@@ -34,15 +12,6 @@ test "choosing the act that's already on doesn't throw the round away" {
   player.choose_ticket(tab, 8)
   expect tab.texts(css(".kicker")) == ["Act VIII · 5 objects · a loop of 4"]
   expect tab.count(css(".object")) == 5
-}
-
-test "two windows that play at once both keep their roses" {
-  (left, right) = (player.take_a_seat(), player.take_a_seat())
-  player.choose_ticket(right, 2)
-  (opener, waltz) = (player.study(left, 2), player.study(right, 3))
-  player.answer(left, opener)
-  player.answer(right, waltz)
-  expect [1, 2, 3].map(place => roses_on_ticket(left, place)) == [3, 3, 0]
 }
 
 test "each visit is dealt afresh" {

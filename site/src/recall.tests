@@ -14,28 +14,6 @@ test "the arcs start level, and show what's set and its average" {
   expect tab.texts(css(".average")) == ["Your throws average 4½, but 3 objects need 3."]
 }
 
-test "a row can be typed, and keys that aren't heights are passed over" {
-  tab = player.take_a_seat()
-  _ = player.study(tab, 2)
-  for key in ["6", "9", "x", "ctrl+2", "0"] { tab.press(key) }
-  expect tab.texts(css(".knob")) == ["6", "0"] and tab.is_focused("Throw 1")
-}
-
-test "an arc follows the pointer, and stops at the top" {
-  tab = player.take_a_seat()
-  player.skip_to_arcs(tab)
-  wait(500ms)
-  box = tab.bounding_box("Throw 2")
-  rung = box.height / 8.0
-  tab.point_at("Throw 2", box.width / 2.0, rung * 4.5)
-  tab.pointer_down()
-  tab.point_at("Throw 2", box.width / 2.0, rung * 6.5)
-  expect tab.texts(css(".knob")) == ["3", "1"]
-  tab.point_at("Throw 2", box.width / 2.0, -30.0)
-  tab.pointer_up()
-  expect tab.texts(css(".knob")) == ["3", "7"]
-}
-
 test "what she juggled is accepted, from either starting point" {
   tab = player.take_a_seat()
   throws = player.study(tab, 2)
@@ -63,19 +41,6 @@ test "a press that comes just as the curtain drops doesn't send the answer" {
   tab.press("enter")
   expect tab.texts(css(".headline")) == ["A fine trick, but not hers"]
   expect tab.is_focused(css(".headline"))
-}
-
-test "a finger that's interrupted leaves its arc where it had got to" {
-  tab = player.take_a_seat()
-  player.skip_to_arcs(tab)
-  wait(500ms)
-  box = tab.bounding_box("Throw 1")
-  rung = box.height / 8.0
-  tab.finger_down("Throw 1", box.width / 2.0, rung * 4.5)
-  tab.finger_move("Throw 1", box.width / 2.0, rung * 1.5)
-  tab.cancel_touch()
-  tab.point_at("Throw 1", box.width / 2.0, rung * 7.5)
-  expect tab.texts(css(".knob")) == ["6", "3"]
 }
 
 test "a peek is free once there's only one rose left" {

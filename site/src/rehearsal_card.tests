@@ -23,21 +23,6 @@ test "a keyboard player who lets him juggle stays at the foot of the card" {
   expect tab.is_focused("Flash")
 }
 
-test "the arcs don't shift as the button comes and goes, even with the page scrolled to its end" {
-  (width, height) = each((1280, 800), (1280, 600), (390, 844), (340, 600))
-  tab = player.take_a_seat()
-  tab.resize(width, height)
-  tab.click("Rehearsal")
-  for button in ["Pause", "Let him juggle"] {
-    tab.focus(button)
-    tab.scroll_by(css(".playbill"), 0.0, 2000.0)
-    arcs = tab.bounding_box(css(".arcs"))
-    tab.press("enter")
-    expect tab.is_visible("Let him juggle") == (button == "Pause")
-    expect tab.bounding_box(css(".arcs")) == arcs
-  }
-}
-
 test "the longest collision and the button fit the card, on a desktop and on a phone" {
   (width, height) = each((1280, 800), (1280, 600), (390, 844), (340, 600))
   tab = player.take_a_seat()
@@ -53,15 +38,4 @@ test "the longest collision and the button fit the card, on a desktop and on a p
 
   expect not story.overlaps(button) and not story.overlaps(tab.bounding_box(css(".timeline")))
   expect not tab.overflows_horizontally(css("html"))
-}
-
-test "on a phone, the arcs don't shift as a long story gives way to a short one" {
-  tab = player.take_a_seat()
-  tab.resize(390, 844)
-  for button in ["Rehearsal", "Flash"] { tab.click(button) }
-  player.set_arcs(tab, [7, 6, 5, 4, 3])
-  tab.scroll_by(css(".playbill"), 0.0, 2000.0)
-  arcs = tab.bounding_box(css(".arcs"))
-  tab.click("Flash")
-  expect tab.bounding_box(css(".arcs")) == arcs
 }

@@ -112,15 +112,3 @@ test "no ticket shows anyone on a stage whose curtain is down" {
     }
   }
 }
-
-// A test's browser skips CSS animations, so this looks for the class that stops them.
-test "a pause stills the curtain, the roses and the audience too" {
-  tab = player.take_a_seat()
-  player.answer(tab, player.study(tab, 2))
-  for is_paused in [true, false] {
-    tab.click("Pause")
-    for scenery in ["curtain", "thrown-rose", "spectator"] {
-      expect (tab.count(css(".stage.paused .{scenery}")) > 0) == is_paused
-    }
-  }
-}

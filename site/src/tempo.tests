@@ -1,3 +1,4 @@
+// Pausing: what it holds still, and what ends it.
 import test_tabs { BrowserTab, css, open_blank_tab, wait }
 import ./player
 import ./saves { SavedTour }
@@ -13,6 +14,34 @@ fn who_moves(tab: BrowserTab) -> List<Text> {
   before = Map.of(artists, artist => (artist, player.poses(tab, artist)))
   wait(5s)
   artists.filter(artist => before.get(artist) != player.poses(tab, artist))
+}
+
+test "a pause holds everything still, until the next performance starts" {
+  tab = player.take_a_seat()
+  tab.click("Pause")
+  level = player.level_of(tab, "madame", 0)
+  wait(1s)
+  expect player.level_of(tab, "madame", 0) == level
+  expect player.study(tab, 2).sum() == 6
+}
+
+// A test's browser skips CSS animations, so this looks for the class that stops them.
+test "a pause stills the curtain, the roses and the audience too" {
+  tab = player.take_a_seat()
+  player.answer(tab, player.study(tab, 2))
+  for is_paused in [true, false] {
+    tab.click("Pause")
+    for scenery in ["curtain", "thrown-rose", "spectator"] {
+      expect (tab.count(css(".stage.paused .{scenery}")) > 0) == is_paused
+    }
+  }
+}
+
+test "the page opens paused for someone who wants less motion" {
+  tab = open_blank_tab()
+  tab.set_reduced_motion(true)
+  tab.visit("/")
+  expect is_pause_on(tab)
 }
 
 test "with reduced motion, a row that's typed in Rehearsal waits for \"Let him juggle\"" {

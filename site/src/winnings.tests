@@ -1,3 +1,4 @@
+// Winning roses and saving them.
 import random
 import test_tabs { BrowserTab, css, open_blank_tab }
 import ./player
@@ -19,6 +20,28 @@ fn first_three(tab: BrowserTab) -> List<Int> {
 const warning = "Your roses couldn’t be saved, so a reload may lose them."
 
 fn alerts(tab: BrowserTab) -> List<Text> { tab.texts(css("[role=alert]")) }
+
+test "roses are won, kept after a reload, and lead on to the next act" {
+  tab = player.take_a_seat()
+  throws = player.study(tab, 2)
+  tab.click("Peek (costs a rose)")
+  tab.click("I’ve got it")
+  player.answer(tab, throws)
+  expect tab.count(css(".thrown-rose")) == 2 and tab.texts(css(".prize")) == ["You win 2 roses."]
+  tab.reload()
+  expect [1, 2].map(place => player.roses_on_ticket(tab, place)) == [2, 0]
+  expect tab.texts(css("h2")) == ["The Greengrocer’s Waltz"]
+}
+
+test "a miss costs a rose, and being told the answer wins none" {
+  tab = player.take_a_seat()
+  _ = player.study(tab, 2)
+  player.answer(tab, [7, 7])
+  expect tab.texts(css(".prize")) == ["You can still win 2 roses."]
+  tab.click("Tell me the answer")
+  expect tab.count(css(".prize")) == 0 and tab.count(css(".thrown-rose")) == 0
+  expect player.roses_on_ticket(tab, 1) == 0
+}
 
 test "saved roses are shown, and those for an act that isn't on the program are passed over" {
   tab = come_back_with(`{"best":{"opener":3,"mime":1,"sword_swallowing":2}}`)
@@ -95,6 +118,15 @@ test "every sound entry is read, whichever other is damaged and however" {
   }
 }
 
+test "two windows that play at once both keep their roses" {
+  (left, right) = (player.take_a_seat(), player.take_a_seat())
+  player.choose_ticket(right, 2)
+  (opener, waltz) = (player.study(left, 2), player.study(right, 3))
+  player.answer(left, opener)
+  player.answer(right, waltz)
+  expect first_three(left) == [3, 3, 0]
+}
+
 test "a win keeps the roses that another window saved a moment before" {
   tab = player.take_a_seat()
   throws = player.study(tab, 2)
@@ -111,14 +143,6 @@ test "an encore that goes worse doesn't cost the roses already won" {
   for button in ["Send Wilf on", "Try again"] { tab.click(button) }
   player.answer(tab, throws)
   expect tab.texts(css(".prize")) == ["You win 2 roses."] and first_three(tab) == [3, 0, 0]
-}
-
-test "the show goes on when the roses can't be saved, and the player is told" {
-  tab = player.take_a_seat()
-  tab.set_storage_full(true)
-  player.answer(tab, player.study(tab, 2))
-  expect tab.is_visible("Bravo!") and first_three(tab) == [3, 0, 0]
-  expect alerts(tab) == [warning]
 }
 
 test "after a failed save and another window's win, the next win is saved" {
@@ -150,10 +174,11 @@ test "a win that has room saves each act's best from any window, whatever came b
   expect first_three(tab) == [3, 2, 3]
 }
 
-test "a win that can't be saved says so, and the next win with room saves both" {
+test "a win that can't be saved counts and says so, and the next win with room saves both" {
   tab = player.take_a_seat()
   tab.set_storage_full(true)
   player.answer(tab, player.study(tab, 2))
+  expect tab.is_visible("Bravo!") and first_three(tab) == [3, 0, 0]
   expect tab.is_visible("You win 3 roses.") and alerts(tab) == [warning]
   tab.set_storage_full(false)
   tab.click("Next act")
