@@ -140,6 +140,16 @@ test "a finger that's interrupted leaves its arc where it had got to" {
   expect tab.texts(css(".knob")) == ["6", "3"]
 }
 
+test "the keys still set an arc after a touch is canceled" {
+  tab = arcs_on_a_phone(3)
+  touch(tab, 0, 40.0, 3.0)
+  slide(tab, 0, 40.0, 6.0)
+  tab.cancel_touch()
+  expect row_shown(tab) == [6, 3, 3]
+  tab.press_in("Throw 2", "up")
+  expect row_shown(tab) == [6, 4, 3]
+}
+
 test "the arcs stay where they are as their average changes" {
   tab = arcs_on_a_phone(each(3, player.tour_ticket))
   at_rest = tab.bounding_box(panel)

@@ -1,5 +1,6 @@
 import test_tabs { css, wait }
 import ./player
+import ./tourist
 
 with test_tabs
 
@@ -11,6 +12,16 @@ test "slow motion holds the curtain up for longer" {
   expect tab.count(css(".curtain.down")) == 0
   wait(1s)
   expect tab.count(css(".curtain.down")) == 1
+}
+
+test "slow motion makes a town's look longer too, and costs no chance" {
+  tab = tourist.set_out()
+  tab.click("Slow motion")
+  tab.click("Start the act")
+  wait(54s)
+  expect tab.count(css(".curtain.down")) == 0
+  wait(2s)
+  expect tab.count(css(".curtain.down")) == 1 and tourist.standing(tab) == (1, 3, 0)
 }
 
 test "a round can be played with the band" {

@@ -209,6 +209,18 @@ test "a town's loop comes back in an act" {
   expect win(tab, 2) == "4 4 1"
 }
 
+test "a loop that won a town isn't listed" {
+  set_time_limit(120s)
+  tab = take_a_seat()
+  join_tour(tab, SavedTour { throws: [4, 4, 1] })
+  expect win_town(tab) == "4 4 1"
+  be_told_in(tab, 3, "5 3 1")
+  choose_ticket(tab, 1)
+  _ = win(tab, 1)
+  tab.click("Next act")
+  expect win(tab, 2) == "5 3 1"
+}
+
 test "\"Play it again\" brings back a loop from elsewhere" {
   tab = take_a_seat(ticket: 1)
   told = be_told(tab)

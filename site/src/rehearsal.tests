@@ -1,4 +1,4 @@
-import test_tabs { css, wait }
+import test_tabs { BrowserTab, css, wait }
 import ./player
 
 with test_tabs
@@ -70,4 +70,28 @@ test "he rehearses with the curtain up, and the act's curtain is still down afte
   expect player.count_throws(tab, "wilf", 2) == [3, 3]
   player.choose_ticket(tab, 1)
   expect tab.count(css(".curtain.down")) == 1
+}
+
+// The row on the arcs, and the tricks that are marked as pressed.
+fn row_and_tricks(tab: BrowserTab) -> (Text, List<Text>) {
+  (tab.texts(css(".knob")).join(" "), tab.texts(css(".tricks [aria-pressed=true]")))
+}
+
+test "a trick is marked just while the row is written as it is, and the row waits until a reload" {
+  tab = player.take_a_seat(ticket: player.rehearsal_ticket)
+  expect row_and_tricks(tab) == ("4 4 1", ["Half box"])
+  player.set_arcs(tab, [4, 1, 4])
+  expect tab.texts(css(".story")) == ["That works! The throws average 3, so it takes 3 objects."]
+  expect row_and_tricks(tab) == ("4 1 4", [])
+  tab.click("Remove a throw")
+  player.set_arcs(tab, [5, 1])
+  expect row_and_tricks(tab) == ("5 1", ["Shower"])
+  for ticket in [3, player.tour_ticket, player.rehearsal_ticket] {
+    player.choose_ticket(tab, ticket)
+  }
+
+  expect row_and_tricks(tab) == ("5 1", ["Shower"])
+  tab.reload()
+  tab.click("Rehearsal")
+  expect row_and_tricks(tab) == ("4 4 1", ["Half box"])
 }

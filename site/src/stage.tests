@@ -1,5 +1,7 @@
 import test_tabs { BrowserTab, css, wait }
 import ./player
+import ./saves
+import ./tourist
 
 with test_tabs
 
@@ -64,6 +66,38 @@ test "a miss gives no more help than the act does, until the round is over" {
   expect tab.has_text(css("main"), "She threw")
 }
 
+test "her numbers stay secret while the curtain falls on a miss" {
+  tab = player.take_a_seat(ticket: 6)
+  player.miss(tab)
+  wait(7s)
+  tab.click("Try again")
+  expect tab.texts(css(".placard-madame .throw")) == ["?", "?", "?"]
+  expect tab.count(css(".juggler-madame .trail")) == 0
+}
+
+test "town 12 gives no help in a look, but its miss shows her trails and her numbers" {
+  empty_hand = "An empty hand, at her hip"
+  first_town = tourist.set_out()
+  first_town.click("Start the act")
+  expect first_town.is_visible("A quick pass across") and not first_town.is_visible(empty_hand)
+  first_town.close()
+
+  tab = tourist.come_back_to(saves.last_town)
+  tab.click("Start the act")
+  wait(7s)
+  expect tab.count(css(".trail")) == 0 and tab.is_visible(empty_hand)
+  for button in ["I’ve got it", "Add a throw"] { tab.click(button) }
+  expect tab.texts(css(".knob")) == ["5", "5", "5", "5"]
+  tab.click("Send Wilf on")
+  expect tab.texts(css(".headline")) == ["A fine trick, but not hers"]
+  expect tab.texts(css(".hint")) == ["She threw 7 7 7 7 7 0 0. You called 5 5 5 5."]
+  expect tourist.standing(tab) == (12, 1, 11)
+  wait(7s)
+  expect tab.count(css(".juggler-madame .trail")) == 5 and tab.count(css(".cheering")) == 0
+  expect tab.texts(css(".placard-madame .throw")).join(" ") == "7 7 7 7 7 0 0"
+  expect placard_colors(tab, "madame") == [7, 7, 7, 7, 7, 0, 0]
+}
+
 test "a placard lights the throw that's being made" {
   tab = player.take_a_seat(ticket: 2)
   player.miss(tab)
@@ -111,4 +145,19 @@ test "no ticket shows anyone on a stage whose curtain is down" {
       wait(1s)
     }
   }
+}
+
+test "a screen reader is told whether the curtain is down" {
+  ticket = each(1, player.tour_ticket)
+  (stage, up, down) = (css(".stage"), "Juggling on the stage", "The curtain is down")
+  tab = player.take_a_seat(ticket: ticket)
+  for (button, told) in [("Start the act", up), ("I’ve got it", down), ("Rehearsal", up)] {
+    tab.click(button)
+    expect tab.name_of(stage) == told
+  }
+
+  player.choose_ticket(tab, ticket)
+  expect tab.name_of(stage) == down
+  tab.click("Send Wilf on")
+  expect tab.name_of(stage) == up
 }

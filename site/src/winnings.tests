@@ -2,6 +2,7 @@
 import random
 import test_tabs { BrowserTab, css, open_blank_tab }
 import ./player
+import ./tourist
 
 with test_tabs
 
@@ -198,6 +199,22 @@ test "a win that adds nothing to the kept roses has no warning, even with the st
   for button in ["Peek (costs a rose)", "I’ve got it"] { tab.click(button) }
   player.answer(tab, throws)
   expect tab.is_visible("You win 2 roses.") and alerts(tab) == []
+}
+
+test "with the store full, a win warns of just its own save, and an act that isn't won of none" {
+  tab = player.take_a_seat()
+  tab.set_storage_full(true)
+  player.answer(tab, player.study(tab, 2))
+  expect alerts(tab) == [warning]
+  player.choose_ticket(tab, player.tour_ticket)
+  tourist.win(tab)
+  expect alerts(tab) == ["The tour couldn’t be saved, so a reload may lose it."]
+  player.choose_ticket(tab, 2)
+  expect alerts(tab) == []
+  for button in player.to_the_answer {
+    tab.click(button)
+    expect alerts(tab) == []
+  }
 }
 
 // A window that's opened now shows what a reload would.
