@@ -1,6 +1,7 @@
 // The card beside the stage, which says what's going on and what to do next.
 import ./actions { Actions }
 import ./acts { Help }
+import ./cast { Cast }
 import ./pattern { Height }
 import ./performer { Performer }
 import ./prop_art { PropArt }
@@ -21,11 +22,10 @@ pub view Playbill() {
   match show.round.phase {
     :ready => <Introduction/>
     :watching => <Watching
-      madame={show.madame}
+      cast={show.cast}
       offerings={show.round.offerings}
       help={@act.help}
       lowest={@act.lowest}
-      time_used={show.time_used}
       on.finish={show.drop_curtain()}
     >
       "Find the {@act.beats} throws that repeat."
@@ -75,11 +75,10 @@ view Introduction() {
 }
 
 pub view Watching(
-  madame: Performer,
+  cast: Cast,
   offerings: [Prop],
   help: Help,
   lowest: Height,
-  time_used: F64,
   on.finish,
   children: view(),
 ) {
@@ -87,9 +86,9 @@ pub view Watching(
   <p class="lead">children()</p>
   <p class="aside">{help.promise}</p>
   <Key lowest={lowest}/>
-  <SpokenThrow madame={madame}/>
+  <SpokenThrow madame={cast.madame}/>
   <label class="countdown">
-    "Until the curtain drops" <progress max="1" value={1.0 - time_used}></progress>
+    "Until the curtain drops" <progress max="1" value={1.0 - cast.time_used()}></progress>
   </label>
   <Actions>
     <button class="primary" on.click={on.finish()}>"I’ve got it"</button>

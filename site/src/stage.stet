@@ -1,5 +1,6 @@
 // The stage, with whoever is performing on it.
 import ./acts { Help }
+import ./cast { Cast }
 import ./celebration { Celebration }
 import ./juggler { Call, Juggler, Placard }
 import ./lobby
@@ -23,25 +24,23 @@ pub view Stage() {
   <Theater is_curtain_down={@phase == :recalling} is_cheering={@phase == :solved}>
     match lobby.attraction {
       :acts => {
-        <Cast
+        <Performers
           key={show.round.act}
           phase={show.round.phase}
           help={show.round.act.help}
           offerings={show.round.offerings}
-          madame={show.madame}
-          wilf={show.wilf}
+          cast={show.cast}
         />
         if @phase == :solved { <ThrownRoses count={show.round.prize}/> }
       }
       :rehearsal => <Understudy performer={rehearsal.wilf} offerings={Prop.all}/>
       :tour => {
-        if touring.tour.is_triumph() { <Celebration time={touring.madame.time}/> }
-        <Cast
+        if touring.tour.is_triumph() { <Celebration time={touring.cast.madame.time}/> }
+        <Performers
           phase={touring.phase}
           help={touring.tour.town.leg.help}
           offerings={touring.tour.offerings}
-          madame={touring.madame}
-          wilf={touring.wilf}
+          cast={touring.cast}
         />
       }
     }
@@ -70,7 +69,7 @@ const curtain_fall = 600ms
 
 // The act's cast leaves once the curtain has hidden it. Coming back to the act doesn't bring it on
 // again, or the player would get a free peek while the curtain fell.
-view Cast(phase: Phase, help: Help, offerings: [Prop], madame: Performer, wilf: Performer?) {
+view Performers(phase: Phase, help: Help, offerings: [Prop], cast: Cast) {
   live is_curtain_down = phase == :recalling
   var has_left = @is_curtain_down
 
@@ -82,16 +81,16 @@ view Cast(phase: Phase, help: Help, offerings: [Prop], madame: Performer, wilf: 
   }
 
   if @has_left { return }
-  if wilf is some(understudy) {
+  if cast.wilf is some(wilf) {
     <Duet
-      madame={madame}
-      wilf={understudy}
+      madame={cast.madame}
+      wilf={wilf}
       offerings={offerings}
       help={help}
       is_secret={phase is not (:solved | :revealed)}
     />
   } else {
-    <Solo madame={madame} offerings={offerings} help={help}/>
+    <Solo madame={cast.madame} offerings={offerings} help={help}/>
   }
 }
 

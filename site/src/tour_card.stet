@@ -28,11 +28,10 @@ pub view TourCard() {
   match touring.phase {
     :ready => <Arrival/>
     :watching => <Watching
-      madame={touring.madame}
+      cast={touring.cast}
       offerings={touring.tour.offerings}
       help={@leg.help}
       lowest={@leg.lowest}
-      time_used={touring.time_used}
       on.finish={touring.drop_curtain()}
     >
       "How many throws repeat?"
@@ -128,7 +127,7 @@ view TownVerdict() {
   live notice = critic.review(@answer, @original, touring.tour.offerings)
   live is_won = touring.tour.progress == :won
 
-  <Review notice={@notice} wilf={touring.wilf}/>
+  <Review notice={@notice} wilf={touring.cast.wilf}/>
   if not @is_won { <Revelation answer={@answer} original={@original}/> }
   if touring.tour.is_triumph() {
     <p class="lead ending triumph">

@@ -2,9 +2,9 @@
 import random { Rng }
 import storage
 import ./band
+import ./cast { Cast }
 import ./pattern { Height, Row }
 import ./performance { Outcome }
-import ./performer { Performer, beside, warming_up }
 import ./prompter
 import ./round { Phase }
 import ./tempo
@@ -15,8 +15,7 @@ pub var tour = trunk.saved_tour() else fresh_tour()
 live other_windows = storage.watch(trunk.tour_key, on.outside_change: _ = catch_up())
 
 var is_looking = false
-pub var madame = madame_for(@tour)
-pub var wilf = wilf_for(@tour)
+pub var cast = cast_for(@tour)
 
 // A miss in a town tells her pattern, as giving up does in an act.
 pub live phase: Phase = match @tour.progress {
@@ -28,23 +27,22 @@ pub live phase: Phase = match @tour.progress {
 
 // In a look and at a verdict, she juggles the pattern that the answer is judged against.
 tested claim if @phase is :watching | :revealed {
-  @madame.performance.throws == @tour.pattern.throws
+  @cast.madame.performance.throws == @tour.pattern.throws
 }
 
-tested claim if @phase == :ready { @madame.performance.throws == [@tour.pattern.objects] }
-tested claim @madame.trouble is none and @madame.performance.objects.size == @tour.pattern.objects
+tested claim if @phase == :ready { @cast.madame.performance.throws == [@tour.pattern.objects] }
+
+tested claim @cast.madame.trouble is none
+  and @cast.madame.performance.objects.size == @tour.pattern.objects
 
 // Wilf is on just at a verdict, and juggles the answer as it was given, with her objects.
-tested claim if @wilf is some(wilf) {
+tested claim if @cast.wilf is some(wilf) {
   @tour.has_verdict()
     and wilf.performance.throws == @tour.answer
     and wilf.performance.objects.size == @tour.pattern.objects
 } else {
   not @tour.has_verdict()
 }
-
-// How much of a look has gone, from 0 to 1.
-pub live time_used = max(@madame.time, 0.0) / F64(beats_in_a_look)
 
 fn fresh_rng() -> Rng { random.new(Random.below(1 << 48)) }
 
@@ -54,22 +52,17 @@ fn fresh_tour() -> Tour {
 }
 
 // Before the verdict, only `take_look` gives her the pattern.
-fn madame_for(played: Tour) -> Performer {
+fn cast_for(played: Tour) -> Cast {
   if played.has_verdict() {
-    beside(played.answer, played.pattern)
+    Cast.for_verdict(played.answer, played.pattern)
   } else {
-    warming_up(played.pattern.objects)
+    Cast.for_warm_up(played.pattern.objects)
   }
-}
-
-fn wilf_for(played: Tour) -> Performer? {
-  if played.has_verdict() { Performer(played.answer, played.pattern.objects) } else { none }
 }
 
 fn reset_stage() {
   @is_looking = false
-  @madame = madame_for(@tour)
-  @wilf = wilf_for(@tour)
+  @cast = cast_for(@tour)
 }
 
 // Takes up whatever another window has saved, and returns whether there was anything. Every move
@@ -96,7 +89,7 @@ pub fn take_look() {
   if catch_up() or not @tour.take_look() { return }
   trunk.save(@tour)
   @is_looking = true
-  @madame = Performer(@tour.pattern.throws, @tour.pattern.objects)
+  @cast = Cast.for_look(@tour.pattern, beats_in_a_look)
   tempo.resume()
 }
 
@@ -147,9 +140,8 @@ pub fn play_on() {
   reset_stage()
 }
 
-// Returns what became of Wilf's beats if he's on stage, and otherwise of hers.
 pub fn advance(beats: F64) -> List<Outcome> {
-  hers = @madame.advance(beats)
-  if @is_looking and @time_used >= 1.0 { drop_curtain() }
-  if edit @wilf is some(wilf) { wilf.advance(beats) } else { hers }
+  outcomes = @cast.advance(beats)
+  if @cast.is_out_of_time() { drop_curtain() }
+  outcomes
 }

@@ -15,7 +15,7 @@ pub view Verdict() {
   live original = show.round.pattern.throws
   live notice = critic.review(@answer, @original, show.round.offerings)
 
-  <Review notice={@notice} wilf={show.wilf}/>
+  <Review notice={@notice} wilf={show.cast.wilf}/>
   match show.round.phase {
     :missed => <p class="aside hint">{critic.closeness(@answer, @original)}</p>
     :revealed => <Revelation answer={@answer} original={@original}/>
