@@ -7,21 +7,21 @@ import ./performer { Performer }
 import ./prop_art { PropArt }
 import ./props { Prop }
 import ./recall { Recall }
-import ./round { Phase }
+import ./scene { Scene }
 import ./show
 import ./verdict { Verdict }
 
 pub view Playbill() {
   live act = show.round.act
 
-  <FollowTheAction phase={show.round.phase}/>
+  <FollowTheAction scene={show.scene}/>
   <hgroup>
     <p class="kicker">"Act {@act.numeral} · {@act.objects} objects · a loop of {@act.beats}"</p>
     <h2>{@act.title}</h2>
   </hgroup>
-  match show.round.phase {
-    :ready => <Introduction/>
-    :watching => <Watching
+  match show.scene {
+    :warm_up => <Introduction/>
+    :look => <Watching
       cast={show.cast}
       offerings={show.round.offerings}
       help={@act.help}
@@ -30,7 +30,7 @@ pub view Playbill() {
     >
       "Find the {@act.beats} throws that repeat."
     </Watching>
-    :recalling => <Recall
+    :curtain_down => <Recall
       answer={show.round.answer}
       objects={@act.objects}
       peek_label={if show.round.prize > 1 { "Peek (costs a rose)" } else { "Peek" }}
@@ -38,18 +38,18 @@ pub view Playbill() {
       on.peek={show.watch()}
       on.send={show.submit()}
     />
-    :missed | :solved | :revealed => <Verdict/>
+    :bravo | :miss(_) => <Verdict/>
   }
 }
 
 // On a phone the card is under the stage, and there may not be room for both.
-pub view FollowTheAction(phase: Phase) {
+pub view FollowTheAction(scene: Scene) {
   task scroll {
-    restart on phase
+    restart on scene
 
-    match phase {
-      :ready => {}
-      :recalling => Window.scroll_into_view("playbill")
+    match scene {
+      :warm_up => {}
+      :curtain_down => Window.scroll_into_view("playbill")
       else => Window.scroll_into_view("stage")
     }
   }

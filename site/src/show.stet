@@ -7,6 +7,7 @@ import ./pattern { Height, Pattern, Row }
 import ./performance { Outcome }
 import ./prompter
 import ./round { Round }
+import ./scene { Scene }
 import ./tempo
 import ./winnings
 
@@ -15,6 +16,15 @@ pub var cast = Cast.for_warm_up(@round.act.objects)
 
 // The rounds that the player has left in other acts.
 var waiting = Map<Act, (Round, Cast)>()
+
+pub live scene: Scene = match @round.phase {
+  :ready => :warm_up
+  :watching => :look
+  :recalling => :curtain_down
+  :solved => :bravo
+  :missed => :miss(is_told: false)
+  :revealed => :miss(is_told: true)
+}
 
 // From the start of the act, she juggles the pattern that the answer is judged against. Once it's
 // solved, the answer is that pattern, from the throw where they both start.

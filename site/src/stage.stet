@@ -8,36 +8,30 @@ import ./performer { Performer }
 import ./props { Prop }
 import ./rehearsal
 import ./roses { ThrownRoses }
-import ./round { Phase }
+import ./scene { Scene }
 import ./scenery { Audience, Backdrop, Curtain, HeightLines, Proscenium, Spotlight }
 import ./show
 import ./tempo
 import ./touring
 
 pub view Stage() {
-  live phase: Phase? = match lobby.attraction {
-    :acts => show.round.phase
-    :rehearsal => none
-    :tour => touring.phase
-  }
-
-  <Theater is_curtain_down={@phase == :recalling} is_cheering={@phase == :solved}>
+  <Theater is_curtain_down={lobby.is_curtain_down} is_cheering={lobby.scene == :bravo}>
     match lobby.attraction {
       :acts => {
         <Performers
           key={show.round.act}
-          phase={show.round.phase}
+          scene={show.scene}
           help={show.round.act.help}
           offerings={show.round.offerings}
           cast={show.cast}
         />
-        if @phase == :solved { <ThrownRoses count={show.round.prize}/> }
+        if show.scene == :bravo { <ThrownRoses count={show.round.prize}/> }
       }
       :rehearsal => <Understudy performer={rehearsal.wilf} offerings={Prop.all}/>
       :tour => {
         if touring.tour.is_triumph() { <Celebration time={touring.cast.madame.time}/> }
         <Performers
-          phase={touring.phase}
+          scene={touring.scene}
           help={touring.tour.town.leg.help}
           offerings={touring.tour.offerings}
           cast={touring.cast}
@@ -67,17 +61,16 @@ view Theater(is_curtain_down: Bool, is_cheering: Bool, children: view()) {
 // This is a little longer than the transition in scenery.css.
 const curtain_fall = 600ms
 
-// The act's cast leaves once the curtain has hidden it. Coming back to the act doesn't bring it on
+// The cast leaves once the curtain has hidden it. Coming back to the round doesn't bring it on
 // again, or the player would get a free peek while the curtain fell.
-view Performers(phase: Phase, help: Help, offerings: [Prop], cast: Cast) {
-  live is_curtain_down = phase == :recalling
-  var has_left = @is_curtain_down
+view Performers(scene: Scene, help: Help, offerings: [Prop], cast: Cast) {
+  var has_left = lobby.is_curtain_down
 
   task leave {
-    restart on @is_curtain_down
+    restart on lobby.is_curtain_down
 
-    if @is_curtain_down { await sleep(curtain_fall) }
-    @has_left = @is_curtain_down
+    if lobby.is_curtain_down { await sleep(curtain_fall) }
+    @has_left = lobby.is_curtain_down
   }
 
   if @has_left { return }
@@ -87,7 +80,7 @@ view Performers(phase: Phase, help: Help, offerings: [Prop], cast: Cast) {
       wilf={wilf}
       offerings={offerings}
       help={help}
-      is_secret={phase is not (:solved | :revealed)}
+      is_secret={not scene.tells_her_pattern()}
     />
   } else {
     <Solo madame={cast.madame} offerings={offerings} help={help}/>

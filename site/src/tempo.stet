@@ -11,12 +11,6 @@ pub var is_slow = false
 
 live beat_ms = if @is_slow { 1100.0 } else { 600.0 }
 
-live is_curtain_up = match lobby.attraction {
-  :acts => show.round.phase != :recalling
-  :rehearsal => true
-  :tour => touring.phase != :recalling
-}
-
 // A hidden tab gets no frames, and the show shouldn't go on without its audience.
 const longest_frame_ms = 250.0
 
@@ -25,7 +19,7 @@ pub fn toggle_slow() { @is_slow = not @is_slow }
 pub fn resume() { @is_paused = false }
 
 task keep_time {
-  run while @is_curtain_up and not @is_paused
+  run while not lobby.is_curtain_down and not @is_paused
 
   var last_frame = await Window.next_frame()
   loop {

@@ -16,7 +16,7 @@ pub view TourCard() {
   live town = touring.tour.town
   live leg = @town.leg
 
-  <FollowTheAction phase={touring.phase}/>
+  <FollowTheAction scene={touring.scene}/>
   <header>
     <hgroup>
       <p class="kicker">"Town {@town.number()} of {Town.all.size} · {@leg.objects} objects"</p>
@@ -25,9 +25,9 @@ pub view TourCard() {
     <Route/>
     <ChancesLeft/>
   </header>
-  match touring.phase {
-    :ready => <Arrival/>
-    :watching => <Watching
+  match touring.scene {
+    :warm_up => <Arrival/>
+    :look => <Watching
       cast={touring.cast}
       offerings={touring.tour.offerings}
       help={@leg.help}
@@ -36,8 +36,8 @@ pub view TourCard() {
     >
       "How many throws repeat?"
     </Watching>
-    :recalling => <Answer/>
-    :missed | :solved | :revealed => <TownVerdict/>
+    :curtain_down => <Answer/>
+    :bravo | :miss(_) => <TownVerdict/>
   }
   <SaveWarning/>
 }
@@ -49,9 +49,9 @@ view SaveWarning() {
   var keeps_room = false
 
   task keep_room {
-    restart on trunk.has_failed, touring.phase
+    restart on trunk.has_failed, touring.scene
 
-    @keeps_room = touring.phase == :recalling and (@keeps_room or trunk.has_failed)
+    @keeps_room = touring.scene == :curtain_down and (@keeps_room or trunk.has_failed)
   }
 
   if trunk.has_failed {

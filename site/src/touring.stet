@@ -6,7 +6,7 @@ import ./cast { Cast }
 import ./pattern { Height, Row }
 import ./performance { Outcome }
 import ./prompter
-import ./round { Phase }
+import ./scene { Scene }
 import ./tempo
 import ./tour { Tour, beats_in_a_look }
 import ./trunk
@@ -17,20 +17,19 @@ live other_windows = storage.watch(trunk.tour_key, on.outside_change: _ = catch_
 var is_looking = false
 pub var cast = cast_for(@tour)
 
-// A miss in a town tells her pattern, as giving up does in an act.
-pub live phase: Phase = match @tour.progress {
-  :ready => :ready
-  :begun => if @is_looking { :watching } else { :recalling }
-  :won => :solved
-  :missed => :revealed
+pub live scene: Scene = match @tour.progress {
+  :ready => :warm_up
+  :begun => if @is_looking { :look } else { :curtain_down }
+  :won => :bravo
+  :missed => :miss(is_told: true)
 }
 
-// In a look and at a verdict, she juggles the pattern that the answer is judged against.
-tested claim if @phase is :watching | :revealed {
+// In a look and at a miss, she juggles the pattern that the answer is judged against.
+tested claim if @scene is :look | :miss(_) {
   @cast.madame.performance.throws == @tour.pattern.throws
 }
 
-tested claim if @phase == :ready { @cast.madame.performance.throws == [@tour.pattern.objects] }
+tested claim if @scene == :warm_up { @cast.madame.performance.throws == [@tour.pattern.objects] }
 
 tested claim @cast.madame.trouble is none
   and @cast.madame.performance.objects.size == @tour.pattern.objects
