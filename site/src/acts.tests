@@ -1,3 +1,5 @@
+import random
+import ./loops
 import ./rows { pattern_of }
 
 // This follows the brief's words, and shares nothing with the code that makes patterns.
@@ -8,7 +10,7 @@ fn lands_twice_on_a_beat(throws: [Height]) -> Bool {
 
 test "every pattern can be juggled, and suits its act" (act: Act, seed: u32) {
   var rng = random.new(seed)
-  throws = act.compose(none, edit rng).throws
+  throws = act.repertoire().compose([], edit rng).throws
   expect not lands_twice_on_a_beat(throws)
   expect throws.size == act.beats and throws.sum() == act.objects * act.beats
   expect throws.all(height => act.lowest <= height <= act.highest)
@@ -17,14 +19,14 @@ test "every pattern can be juggled, and suits its act" (act: Act, seed: u32) {
 
 test "an act doesn't show the same loop twice running" (act: Act, seed: u32) {
   var rng = random.new(seed)
-  first = act.compose(none, edit rng).throws
-  expect not loops.is_same_loop(act.compose(first, edit rng).throws, first)
+  first = act.repertoire().compose([], edit rng).throws
+  expect not loops.is_same_loop(act.repertoire().compose([first], edit rng).throws, first)
 }
 
 test "the second act reaches all four of its loops, from each starting point" {
   var rng = random.new(1), seen = Set<Text>()
   for _ in 0..200 {
-    seen.add(loops.spelled(Act.waltz.compose(none, edit rng).throws))
+    seen.add(loops.spelled(Act.waltz.repertoire().compose([], edit rng).throws))
   }
 
   expect ["4 2 3", "4 4 1", "5 2 2", "5 3 1"].all(trick => seen.has(trick))
@@ -47,9 +49,9 @@ test "a loop suits the acts that have its objects, and allow its length and heig
   ]
   for (throws, numerals) in suited {
     pattern = pattern_of(throws)
-    acts = Act.all.filter(act => act.can_deal(pattern, none))
+    acts = Act.all.filter(act => act.repertoire().can_deal(pattern, []))
     expect acts.map(act => Text(act.numeral)).join(" ") == numerals
-    expect not acts.any(act => act.can_deal(pattern, pattern.turned(1).throws))
+    expect not acts.any(act => act.repertoire().can_deal(pattern, [pattern.turned(1).throws]))
   }
 }
 

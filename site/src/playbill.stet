@@ -1,7 +1,7 @@
 // The card beside the stage, which says what's going on and what to do next.
 import ./actions { Actions }
-import ./acts { Help }
 import ./cast { Cast }
+import ./help { Help }
 import ./pattern { Height }
 import ./performer { Performer }
 import ./prop_art { PropArt }

@@ -46,20 +46,20 @@ pub type Round {
   }
 
 // The arcs start level, at the average height.
-pub fn Round.new(act: Act, just_seen: Row?, edit rng: Rng, brought_back: Pattern? = none) -> Round {
-  require if brought_back is some(pattern) { act.can_deal(pattern, just_seen) }
+pub fn Round.new(act: Act, barred: [Row], edit rng: Rng, brought_back: Pattern? = none) -> Round {
+  require if brought_back is some(pattern) { act.repertoire().can_deal(pattern, barred) }
   claim if brought_back is some(pattern) { result.pattern == pattern }
   claim result.waits() == (brought_back is not none)
   claim result.act == act and result.phase == :ready and result.prize == 3
   claim stays_within(result.pattern.throws, act.lowest, act.highest)
   claim not loops.repeats_itself(result.pattern.throws)
-  claim if just_seen is some(seen) { not is_same_loop(result.pattern.throws, seen) }
+  claim every seen in barred { not is_same_loop(result.pattern.throws, seen) }
   claim every height in result.answer { height == act.objects }
 
   // Nobody wins by sending Wilf on without touching the arcs.
   claim not is_same_loop(result.answer, result.pattern.throws)
 
-  pattern = brought_back else act.compose(just_seen, edit rng)
+  pattern = brought_back else act.repertoire().compose(barred, edit rng)
   answer = List.filled(act.beats, act.objects)
   proof loops.level_throws_repeat(answer, pattern.throws)
   Round {

@@ -1,6 +1,6 @@
 fn behind_curtain() -> Round {
   var rng = random.new(1)
-  var round = Round(:waltz, none, edit rng)
+  var round = Round(:waltz, [], edit rng)
   round.watch()
   round.drop_curtain()
   round

@@ -11,7 +11,7 @@ import ./scene { Scene }
 import ./tempo
 import ./winnings
 
-pub var round = deal(winnings.bouquet.first_unwon(), none, none)
+pub var round = deal(winnings.bouquet.first_unwon(), [], none)
 pub var cast = Cast.for_warm_up(@round.act.objects)
 
 // The rounds that the player has left in other acts.
@@ -42,13 +42,16 @@ tested claim if @round.phase is :missed | :solved | :revealed {
     and wilf.performance.objects.size == @round.act.objects
 }
 
-fn deal(act: Act, just_seen: Row?, brought_back: Pattern?) -> Round {
+fn deal(act: Act, barred: [Row], brought_back: Pattern?) -> Round {
   var rng = random.new(Random.below(1 << 48))
-  Round(act, just_seen, edit rng, brought_back: brought_back)
+  Round(act, barred, edit rng, brought_back: brought_back)
 }
 
+// A round never has the loop of the one that it follows.
+fn barred_next() -> List<Row> { [@round.pattern.throws] }
+
 fn begin(act: Act, brought_back: Pattern?) {
-  @round = deal(act, @round.pattern.throws, brought_back)
+  @round = deal(act, barred_next(), brought_back)
   @cast = Cast.for_warm_up(act.objects)
 }
 
@@ -64,8 +67,7 @@ pub fn go_to(act: Act) {
 // back a loop that was told.
 pub fn play_on(act: Act) {
   if pick_up(act) { return }
-  just_seen = @round.pattern.throws
-  begin(act, prompter.bring_back(listed => act.can_deal(listed, just_seen)))
+  begin(act, prompter.bring_back(listed => act.repertoire().can_deal(listed, barred_next())))
 }
 
 // Returns false if no round is waiting in that act.

@@ -1,7 +1,7 @@
 // The stage, with whoever is performing on it.
-import ./acts { Help }
 import ./cast { Cast }
 import ./celebration { Celebration }
+import ./help { Help }
 import ./juggler { Call, Juggler, Placard }
 import ./lobby
 import ./performer { Performer }

@@ -83,7 +83,7 @@ spec fn most_rounds_before(town: Town, chances: Chances, progress: Progress) -> 
 pub fn Tour.new(edit rng: Rng) -> Tour {
   claim result.town.number() == 1 and result.chances == 3 and result.progress == :ready
 
-  deal(first_town, most_chances, [], first_town.leg.compose([], edit rng), edit rng)
+  deal(first_town, most_chances, [], first_town.leg.repertoire().compose([], edit rng), edit rng)
 }
 
 fn deal(
@@ -95,7 +95,7 @@ fn deal(
 ) -> Tour {
   proved require chances > 0
   proved require Int(town) <= earlier.size <= most_rounds_before(town, chances, :ready)
-  proved require town.leg.can_deal(pattern, earlier)
+  proved require town.leg.repertoire().can_deal(pattern, earlier)
   claim result.answer.size == 3 and every height in result.answer { height == town.leg.objects }
 
   Tour {
@@ -186,8 +186,11 @@ pub fn Tour.submit(edit self) {
 // Whether the round after this verdict may have the pattern. If the tour is over, that's the first
 // round of a new one.
 pub fn Tour.can_deal_next(self, pattern: Pattern) -> Bool {
-  if @is_over() { return first_town.leg.can_deal(pattern, [@pattern.throws]) }
-  Town.all[@towns_won()].leg.can_deal(pattern, @earlier + [@pattern.throws])
+  if @is_over() {
+    return first_town.leg.repertoire().can_deal(pattern, [@pattern.throws])
+  }
+
+  Town.all[@towns_won()].leg.repertoire().can_deal(pattern, @earlier + [@pattern.throws])
 }
 
 // Deals the next round: in the next town after a win, and in the same one after a miss.
@@ -207,7 +210,7 @@ pub fn Tour.play_on(edit self, edit rng: Rng, brought_back: Pattern? = none) {
 
   if not @has_verdict() or @is_over() { return }
   (town, earlier) = (Town.all[@towns_won()], @earlier + [@pattern.throws])
-  pattern = brought_back else town.leg.compose(earlier, edit rng)
+  pattern = brought_back else town.leg.repertoire().compose(earlier, edit rng)
   self = deal(town, @chances, earlier, pattern, edit rng)
 }
 
@@ -221,6 +224,6 @@ pub fn Tour.sequel(self, edit rng: Rng, brought_back: Pattern? = none) -> Tour {
   // It never opens with the loop that the last verdict told.
   claim not is_same_loop(result.pattern.throws, @pattern.throws)
 
-  pattern = brought_back else first_town.leg.compose([@pattern.throws], edit rng)
+  pattern = brought_back else first_town.leg.repertoire().compose([@pattern.throws], edit rng)
   deal(first_town, most_chances, [], pattern, edit rng)
 }

@@ -1,8 +1,8 @@
-// The Tour's route, and how each town's pattern is made up.
-import random { Rng }
-import ./acts { Help, max_shuffles }
-import ./loops { is_same_loop, repeats_itself }
-import ./pattern { Height, Pattern, Row }
+// The Tour's route, and what each town asks of her.
+import ./help { Help }
+import ./loops { repeats_itself }
+import ./pattern { Height, Pattern }
+import ./repertoire { Repertoire }
 
 // Each leg of the route is three towns that ask the same of her.
 pub table Leg | objects: Height | shortest: Size | longest: Size | lowest: Height | highest: Height
@@ -11,6 +11,25 @@ pub table Leg | objects: Height | shortest: Size | longest: Size | lowest: Heigh
   markets  | 3 | 3 | 5 | 0 | 7 | :traced
   seaside  | 4 | 4 | 6 | 0 | 7 | :traced
   cities   | 5 | 5 | 7 | 0 | 7 | :bare
+}
+
+pub fn Leg.repertoire(self) -> Repertoire {
+  Repertoire {
+    objects: @objects,
+    shortest: @shortest,
+    longest: @longest,
+    lowest: @lowest,
+    highest: @highest,
+  }
+}
+
+// What the Tour claims of every town's pattern, and what a saved one is held to. It's spelled out
+// apart from the repertoire, so that the proofs check the dealing from outside.
+pub fn Leg.allows(self, pattern: Pattern) -> Bool {
+  pattern.objects == @objects
+    and @shortest <= pattern.throws.size <= @longest
+    and pattern.throws.all(height => @lowest <= height <= @highest)
+    and not repeats_itself(pattern.throws)
 }
 
 pub table Town    | title: Str        | leg: Leg {
@@ -33,31 +52,3 @@ claim every town: Town { Int(town.leg) == Int(town) / 3 }
 
 pub fn Town.number(self) -> Int { Int(self) + 1 }
 pub fn Town.gives_chance_back(self) -> Bool { @number() % 3 == 0 and @number() < Town.all.size }
-
-pub fn Leg.allows(self, pattern: Pattern) -> Bool {
-  pattern.objects == @objects
-    and @shortest <= pattern.throws.size <= @longest
-    and pattern.throws.all(height => @lowest <= height <= @highest)
-    and not repeats_itself(pattern.throws)
-}
-
-// Whether the leg could have made up this pattern.
-pub fn Leg.can_deal(self, pattern: Pattern, dealt: [Row]) -> Bool {
-  @allows(pattern) and not dealt.any(seen => is_same_loop(pattern.throws, seen))
-}
-
-// Makes up a pattern that isn't one of those already dealt. Each shuffle draws its length afresh,
-// since a tour can use up all the loops of one length.
-pub fn Leg.compose(self, dealt: [Row], edit rng: Rng) -> Pattern {
-  claim @allows(result)
-  claim every seen in dealt { not is_same_loop(result.throws, seen) }
-
-  for _ in 0..max_shuffles {
-    var composed = Pattern.plain(@objects, @shortest + rng.below(@longest - @shortest + 1))
-    composed.shuffle(@lowest, @highest, edit rng)
-    is_stale = dealt.any(seen => is_same_loop(composed.throws, seen))
-    if not is_stale and not repeats_itself(composed.throws) { return composed }
-  }
-
-  panic("a tour ends before a leg's loops run out, and a shuffle soon finds a fresh one")
-}

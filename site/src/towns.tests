@@ -1,3 +1,6 @@
+import random
+import ./loops { is_same_loop }
+import ./pattern { Row }
 import ./rows
 
 // The ticket's table: the objects, every length, and the lowest and highest throw.
@@ -13,7 +16,7 @@ test "a leg deals every one of its lengths and heights, and no others" {
   (objects, lengths, lowest, highest) = billed[Int(leg)]
   var rng = random.new(1), sizes = Set<Int>(), heights = Set<Int>()
   for _ in 0..100 {
-    throws = leg.compose([], edit rng).throws
+    throws = leg.repertoire().compose([], edit rng).throws
     expect rows.can_be_juggled(throws) and throws.sum() == objects * throws.size
     sizes.add(throws.size)
     for height in throws { heights.add(height) }
@@ -31,7 +34,7 @@ test "five rounds in the first three towns are five of their seven loops, even a
 
   // A tour has at most five rounds there.
   while dealt.size < 5 {
-    throws = Leg.villages.compose(dealt, edit rng).throws
+    throws = Leg.villages.repertoire().compose(dealt, edit rng).throws
     dealt.push(throws)
   }
 
