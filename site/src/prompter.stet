@@ -1,12 +1,12 @@
 // The loops that have been told in this window. They're never saved.
-import random
+import ./luck { fresh_rng }
 import ./pattern { Pattern }
 import ./prompt_book { PromptBook }
 
 var book = PromptBook()
 
 pub fn note(told: Pattern) {
-  var rng = random.new(Random.below(1 << 48))
+  var rng = fresh_rng()
   @book.note(told, edit rng)
 }
 

@@ -1,8 +1,8 @@
 // The state of the show: the round that's being played, and who is on stage.
-import random
 import ./acts { Act }
 import ./band
 import ./cast { Cast }
+import ./luck { fresh_rng }
 import ./pattern { Height, Pattern, Row }
 import ./performance { Outcome }
 import ./prompter
@@ -43,7 +43,7 @@ tested claim if @round.phase is :missed | :solved | :revealed {
 }
 
 fn deal(act: Act, barred: [Row], brought_back: Pattern?) -> Round {
-  var rng = random.new(Random.below(1 << 48))
+  var rng = fresh_rng()
   Round(act, barred, edit rng, brought_back: brought_back)
 }
 

@@ -183,14 +183,16 @@ pub fn Tour.submit(edit self) {
   }
 }
 
-// Whether the round after this verdict may have the pattern. If the tour is over, that's the first
-// round of a new one.
-pub fn Tour.can_deal_next(self, pattern: Pattern) -> Bool {
-  if @is_over() {
-    return first_town.leg.repertoire().can_deal(pattern, [@pattern.throws])
-  }
+// The town of the round after this verdict, and the loops that it may not have. If the tour is
+// over, that's the first round of a new one.
+fn Tour.next_booking(self) -> (Town, List<Row>) {
+  if @is_over() { return (first_town, [@pattern.throws]) }
+  (Town.all[@towns_won()], @earlier + [@pattern.throws])
+}
 
-  Town.all[@towns_won()].leg.repertoire().can_deal(pattern, @earlier + [@pattern.throws])
+pub fn Tour.can_deal_next(self, pattern: Pattern) -> Bool {
+  (town, barred) = @next_booking()
+  town.leg.repertoire().can_deal(pattern, barred)
 }
 
 // Deals the next round: in the next town after a win, and in the same one after a miss.
@@ -209,7 +211,7 @@ pub fn Tour.play_on(edit self, edit rng: Rng, brought_back: Pattern? = none) {
   claim @chances == old @chances
 
   if not @has_verdict() or @is_over() { return }
-  (town, earlier) = (Town.all[@towns_won()], @earlier + [@pattern.throws])
+  (town, earlier) = @next_booking()
   pattern = brought_back else town.leg.repertoire().compose(earlier, edit rng)
   self = deal(town, @chances, earlier, pattern, edit rng)
 }
@@ -224,6 +226,7 @@ pub fn Tour.sequel(self, edit rng: Rng, brought_back: Pattern? = none) -> Tour {
   // It never opens with the loop that the last verdict told.
   claim not is_same_loop(result.pattern.throws, @pattern.throws)
 
-  pattern = brought_back else first_town.leg.repertoire().compose([@pattern.throws], edit rng)
-  deal(first_town, most_chances, [], pattern, edit rng)
+  (town, barred) = @next_booking()
+  pattern = brought_back else town.leg.repertoire().compose(barred, edit rng)
+  deal(town, most_chances, [], pattern, edit rng)
 }

@@ -1,8 +1,8 @@
 // The state of the Tour: the tour that's being played, and who is on stage in this window.
-import random { Rng }
 import storage
 import ./band
 import ./cast { Cast }
+import ./luck { fresh_rng }
 import ./pattern { Height, Row }
 import ./performance { Outcome }
 import ./prompter
@@ -42,8 +42,6 @@ tested claim if @cast.wilf is some(wilf) {
 } else {
   not @tour.has_verdict()
 }
-
-fn fresh_rng() -> Rng { random.new(Random.below(1 << 48)) }
 
 fn fresh_tour() -> Tour {
   var rng = fresh_rng()
