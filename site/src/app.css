@@ -21,21 +21,7 @@ h1 {
 .house { display: grid; grid-template-columns: minmax(0, 1fr) 25rem; gap: 1.5rem; margin: 0; padding: 0 }
 .stage-frame { align-self: start }
 
-.playbill {
-  position: relative;
-  display: flex;
-  flex-direction: column;
-  gap: 0.85rem;
-  padding: 1.4rem 1.5rem;
-  border-radius: 14px;
-  outline: 1px solid #c9a558;
-  outline-offset: -8px;
-  background: var(--cream);
-  color: var(--ink);
-}
-
 @media (max-width: 52rem) {
   main { max-width: 36rem; padding: 0.7rem }
   .house { grid-template-columns: minmax(0, 1fr); gap: 0.9rem }
-  .playbill { padding: 1.1rem }
 }

@@ -1,5 +1,6 @@
 import widgets/tabs
 import widgets/tooltips
+import ./act_card { ActCard }
 import ./controls { Controls }
 import ./lobby
 import ./playbill { Playbill }
@@ -44,13 +45,13 @@ view Page() {
     <Program/>
     <tabs.Panel id="program" class="house">
       <div id="stage" class="stage-frame"><Stage/></div>
-      <section id="playbill" class="playbill" tabindex="-1">
+      <Playbill>
         match lobby.attraction {
-          :acts => <Playbill/>
+          :acts => <ActCard/>
           :rehearsal => <RehearsalCard/>
           :tour => <TourCard/>
         }
-      </section>
+      </Playbill>
     </tabs.Panel>
     <tooltips.Tooltips/>
   </main>

@@ -1,27 +1,23 @@
+.playbill {
+  position: relative;
+  display: flex;
+  flex-direction: column;
+  gap: 0.85rem;
+  padding: 1.4rem 1.5rem;
+  border-radius: 14px;
+  outline: 1px solid #c9a558;
+  outline-offset: -8px;
+  background: var(--cream);
+  color: var(--ink);
+}
+
 .offerings div { display: flex; justify-content: center; gap: 0.5rem }
 .offerings svg { width: 4rem; min-width: 0; border-radius: 50%; background: var(--backdrop) }
 .offerings figcaption { margin-top: 0.6rem; color: inherit; font: italic 1.1rem/1.3 var(--font-heading); text-wrap: balance }
 
-.key { display: grid; grid-template-columns: auto auto; justify-content: center; gap: 0.35rem 0.7rem; margin: 0.3rem 0 }
-.key dt { display: flex; justify-content: end; gap: 0.2rem; margin: 0 }
-.key dd { margin: 0 }
-.key span { width: 1.5rem; border-radius: 50%; background: var(--tint); color: var(--ink); font-weight: 700; line-height: 1.5rem; text-align: center }
-
-.countdown { margin-top: auto; text-align: center }
-.countdown progress { width: 100% }
-.countdown + :global(.actions) { margin-top: 0 }
-
-/* On a phone, the button comes first, so that it's on the screen together with the stage. */
 @media (max-width: 52rem) {
-  hgroup { order: -3 }
-  .countdown { order: -2 }
-  .offerings ~ :global(.actions) { order: -1 }
-}
+  .playbill { padding: 1.1rem }
 
-/* Forced colors paint over any background that isn't one of the system's own. */
-@media (forced-colors: active) {
-  .countdown progress { height: 0.6rem; border: 1px solid; appearance: none }
-  .countdown progress::-webkit-progress-bar { height: 100% }
-  .countdown progress::-webkit-progress-value { height: 100%; border-radius: 0; background: CanvasText }
-  .countdown progress::-moz-progress-bar { background: CanvasText }
+  /* The button comes first, so that it's on the screen together with the stage. */
+  .offerings ~ :global(.actions) { order: -1 }
 }

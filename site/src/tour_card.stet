@@ -4,13 +4,14 @@ import icons { Icon }
 import ./actions { Actions, settling }
 import ./arcs { AddThrow, Remark, RemoveThrow }
 import ./critic
-import ./playbill { FollowTheAction, Offerings, Watching }
+import ./playbill { FollowTheAction, Offerings }
 import ./recall { Recall }
 import ./tour { longest_answer, most_chances }
 import ./touring
 import ./towns { Town }
 import ./trunk
 import ./verdict { Revelation, Review }
+import ./watching { Watching }
 
 pub view TourCard() {
   live town = touring.tour.town
