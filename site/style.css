@@ -38,7 +38,6 @@ figcaption { margin-top: 0.3rem; color: #66504a; font-size: 0.8rem; text-align: 
 .lead { font: 700 1.3rem/1.25 var(--font-heading); text-align: center; text-wrap: balance }
 .headline { color: var(--velvet); font-size: 2.1rem; font-style: italic; line-height: 1.1; outline: none }
 .aside { color: #66504a; text-align: center; text-wrap: balance }
-.unsaved, .was-unsaved { font-size: 0.85rem }
 
 .steps { display: grid; gap: 0.6rem; margin: 0; padding-left: 1.4rem }
 .steps li::marker { color: var(--velvet); font-weight: 700 }

@@ -2,7 +2,7 @@
 import ./actions { Actions }
 import ./critic
 import ./gazette { Gazette }
-import ./playbill { FollowTheAction, Offerings }
+import ./playbill { FollowTheAction, Offerings, SaveWarning }
 import ./recall { Recall }
 import ./roses { RoseRow }
 import ./show
@@ -72,11 +72,9 @@ view ActVerdict() {
     else => {}
   }
   if show.round.phase != :revealed { <Prize/> }
-  if show.round.phase == :solved and winnings.has_unsaved_roses {
-    <p class="aside unsaved" role="alert">
-      "Your roses couldn’t be saved, so a reload may lose them."
-    </p>
-  }
+  <SaveWarning is_due={show.round.phase == :solved and winnings.has_unsaved_roses}>
+    "Your roses couldn’t be saved, so a reload may lose them."
+  </SaveWarning>
   if show.round.is_over() { <WaysOn/> } else { <WaysBack/> }
 }
 

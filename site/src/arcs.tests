@@ -191,6 +191,8 @@ test "the arcs stay where they are as the Tour's warning comes and goes" {
     tab.set_storage_full(is_full)
     expect_no_shift(tab, 0, height)
     expect tab.is_visible(css(".unsaved")) == is_full
+    expect tab.has_text(css(".playbill"), "couldn’t be saved") == is_full
+    expect tab.screen().contains("couldn’t be saved") == is_full
   }
 }
 

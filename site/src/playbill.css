@@ -15,6 +15,9 @@
 .offerings svg { width: 4rem; min-width: 0; border-radius: 50%; background: var(--backdrop) }
 .offerings figcaption { margin-top: 0.6rem; color: inherit; font: italic 1.1rem/1.3 var(--font-heading); text-wrap: balance }
 
+.unsaved, .was-unsaved { font-size: 0.85rem }
+.was-unsaved { visibility: hidden }
+
 @media (max-width: 52rem) {
   .playbill { padding: 1.1rem }
 

@@ -30,3 +30,20 @@ pub view Offerings(offerings: [Prop]) {
     <figcaption>"The audience offers {props.listed(offerings)}."</figcaption>
   </figure>
 }
+
+// While `keeps_room` holds, a warning that ends leaves its space behind, so that nothing shifts.
+pub view SaveWarning(is_due: Bool, keeps_room: Bool = false, children: view()) {
+  var has_room = false
+
+  task keep_room {
+    restart on is_due, keeps_room
+
+    @has_room = keeps_room and (@has_room or is_due)
+  }
+
+  if is_due {
+    <p class="aside unsaved" role="alert">children()</p>
+  } else if @has_room {
+    <p class="aside was-unsaved">children()</p>
+  }
+}

@@ -2,9 +2,9 @@
 // length.
 import icons { Icon }
 import ./actions { Actions, settling }
-import ./arcs { AddThrow, Remark, RemoveThrow }
+import ./arcs { AddThrow, RemoveThrow }
 import ./critic
-import ./playbill { FollowTheAction, Offerings }
+import ./playbill { FollowTheAction, Offerings, SaveWarning }
 import ./recall { Recall }
 import ./tour { longest_answer, most_chances }
 import ./touring
@@ -40,26 +40,11 @@ pub view TourCard() {
     :curtain_down => <Answer/>
     :bravo | :miss(_) => <TownVerdict/>
   }
-  <SaveWarning/>
-}
 
-const warning = "The tour couldn’t be saved, so a reload may lose it."
-
-// Setting an arc saves the tour, which can end the warning. Its room stays until the arcs go.
-view SaveWarning() {
-  var keeps_room = false
-
-  task keep_room {
-    restart on trunk.has_failed, touring.scene
-
-    @keeps_room = touring.scene == :curtain_down and (@keeps_room or trunk.has_failed)
-  }
-
-  if trunk.has_failed {
-    <p class="aside unsaved" role="alert">{warning}</p>
-  } else if @keeps_room {
-    <Remark class="was-unsaved" longest={warning}></Remark>
-  }
+  // Setting an arc saves the tour, which can end the warning. So its room stays until the arcs go.
+  <SaveWarning is_due={trunk.has_failed} keeps_room={touring.scene == :curtain_down}>
+    "The tour couldn’t be saved, so a reload may lose it."
+  </SaveWarning>
 }
 
 view Route() {
