@@ -115,12 +115,12 @@ pub fn Tour.is_triumph(self) -> Bool { @towns_won() == Town.all.size }
 pub fn Tour.is_over(self) -> Bool { @chances == 0 or @is_triumph() }
 pub fn Tour.can_peek(self) -> Bool { @progress == :begun and @chances > 1 }
 
-pub fn Tour.is_same_but_for_arcs(self, other: Tour) -> Bool {
-  @is_in_round_of(other) and @progress == other.progress and @chances == other.chances
-}
-
-pub fn Tour.is_in_round_of(self, other: Tour) -> Bool {
-  @earlier == other.earlier and @pattern == other.pattern and @offerings == other.offerings
+// The two may still differ in their arcs, and in the chances that peeks have cost.
+pub fn Tour.has_same_round_and_progress(self, other: Tour) -> Bool {
+  @earlier == other.earlier
+    and @pattern == other.pattern
+    and @offerings == other.offerings
+    and @progress == other.progress
 }
 
 // Returns whether the player may watch her.

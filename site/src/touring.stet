@@ -67,9 +67,11 @@ fn reset_stage() {
 fn catch_up() -> Bool {
   if not trunk.read_again() { return false }
   latest = trunk.saved_tour() else fresh_tour()
-  is_same_scene = latest.is_in_round_of(@tour) and latest.progress == @tour.progress
+
+  // If the other window has only set an arc or taken a peek, a look in this one goes on.
+  keeps_stage = latest.has_same_round_and_progress(@tour)
   @tour = latest
-  if not is_same_scene { reset_stage() }
+  if not keeps_stage { reset_stage() }
   true
 }
 

@@ -38,19 +38,26 @@ pub fn save(played: Tour) {
   // The Tour never touches the roses.
   claim before Storage.set(_, key, _) { key == "tour" or key == "tour.record" }
 
-  @most_towns_won = max(@most_towns_won, played.towns_won())
-  is_record_saved =
-    @most_towns_won <= stored_record() or Storage.set(:local, record_key, "{@most_towns_won}")
-  is_saved = write(json.encode(played))
-  @has_failed = not (is_saved and is_record_saved)
+  is_record_saved = save_record(played.towns_won())
+  is_tour_saved = write(json.encode(played))
+  @has_failed = not (is_record_saved and is_tour_saved)
+  if not is_tour_saved { erase_outplayed_round(played) }
+}
 
-  // A reload would go back to the older save, and give its look or its answer a second time.
-  if not is_saved
-      and saved_tour() is some(older)
-      and not older.has_verdict()
-      and not older.is_same_but_for_arcs(played) {
-    _ = write(none)
-  }
+// Returns whether the browser now has the most towns won.
+fn save_record(towns_won: Int) -> Bool {
+  @most_towns_won = max(@most_towns_won, towns_won)
+  @most_towns_won <= stored_record() or Storage.set(:local, record_key, "{@most_towns_won}")
+}
+
+// After a failed save, a reload would go back to the older one. That's erased if it would give a
+// look or an answer a second time, which a saved verdict can't, and nor can older arcs.
+fn erase_outplayed_round(played: Tour) {
+  older = saved_tour() else return
+  if older.has_verdict() { return }
+  has_moved_on = not played.has_same_round_and_progress(older)
+  has_peeked = played.chances != older.chances
+  if has_moved_on or has_peeked { _ = write(none) }
 }
 
 fn write(text: Text?) -> Bool {
