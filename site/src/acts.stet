@@ -34,9 +34,14 @@ pub fn Act.repertoire(self) -> Repertoire {
   }
 }
 
+// The audience has tossed up its last object by the time that the highest throw would land.
+const beats_to_take_in = max_height
+const loops_shown = 5
+const beats_to_spare = 5
+
 pub fn Act.beats_on_stage(self) -> Int {
   // She has time to take in the offerings, and then to go round the loop at least five times.
   claim (result - max_height) / @beats >= 5
 
-  12 + 5 * @beats
+  beats_to_take_in + loops_shown * @beats + beats_to_spare
 }

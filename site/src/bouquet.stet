@@ -35,11 +35,9 @@ pub fn Bouquet.roses_for(self, act: Act) -> Roses {
 pub fn Bouquet.total(self) -> Int { Act.all.sum(act => Int(@roses_for(act))) }
 
 pub fn Bouquet.award(edit self, act: Act, roses: Roses) {
+  // Playing on never costs a rose that has been won, in this act or any other.
   claim @roses_for(act) == max(old @roses_for(act), roses)
   claim every other: Act { other == act or @roses_for(other) == old @roses_for(other) }
-
-  // Playing on never costs a rose that has been won.
-  claim every other: Act { @roses_for(other) >= old @roses_for(other) }
 
   @best[act.name] = max(@roses_for(act), roses)
 }

@@ -3,6 +3,10 @@ import ./actions { Actions, settling }
 import ./arcs { Arcs, Remark, Setting }
 import ./pattern { Height, Row }
 
+// This is never said. It joins the widest average to the longer ending, so that it takes at least
+// as much room as any sentence that is, wherever the lines break.
+const longest_average = "Your throws average 3 2/7, just right for 3 objects."
+
 // There's no peek without a label for it. The children go just above the arcs.
 pub view Recall(
   answer: Row,
@@ -21,7 +25,7 @@ pub view Recall(
     </p>
     children()
     <Arcs row={answer} takes_focus={true} on.set={on.set(value)}/>
-    <Remark class="average" longest="Your throws average 3 2/7, just right for 3 objects.">
+    <Remark class="average" longest={longest_average}>
       <p>
         "Your throws average " <b>{arcs.average(answer)}</b>
         if answer.sum() == objects * answer.size {

@@ -16,7 +16,8 @@ pub view Bloom() {
   />
 }
 
-// A place for each rose that an act can win, with those that are missing faded.
+// A place for each rose that an act can win, with the missing ones marked. roses.css fades those,
+// except on a ticket, where program.css outlines them.
 pub view RoseRow(count: Roses) {
   <svg
     class="rose-row"

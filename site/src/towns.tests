@@ -3,7 +3,7 @@ import ./loops { is_same_loop }
 import ./pattern { Row }
 import ./rows
 
-// The ticket's table: the objects, every length, and the lowest and highest throw.
+// The Tour's table in README.md: the objects, every length, and the lowest and highest throw.
 const billed: List<(Int, List<Int>, Int, Int)> = [
   (3, [2, 3], 1, 6),
   (3, [3, 4, 5], 0, 7),
