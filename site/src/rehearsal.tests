@@ -15,6 +15,16 @@ test "Wilf tries a trick, and then a row that can't be juggled" {
     == ["Collision! On beat 7, the shoe and the turnip come down in the same hand."]
 }
 
+test "README.md's example runs as shown" {
+  tab = player.take_a_seat(ticket: player.rehearsal_ticket)
+  tab.click("Throw 1")
+  for key in ["5", "3", "1"] { tab.press(key) }
+  expect tab.texts(css(".story")) == ["That works! The throws average 3, so it takes 3 objects."]
+  for key in ["4", "3", "2"] { tab.press(key) }
+  expect tab.texts(css(".story"))
+    == ["Collision! On beat 5, the shoe, the turnip and the teapot come down in the same hand."]
+}
+
 test "a collision of three objects, or of five, names them all" {
   tab = player.take_a_seat()
   tab.click("Rehearsal")
