@@ -47,7 +47,7 @@ fn deal(act: Act, barred: [Row], brought_back: Pattern?) -> Round {
   Round(act, barred, edit rng, brought_back: brought_back)
 }
 
-// A round never has the loop of the one that it follows.
+// A round is never dealt the loop of the one that it follows.
 fn barred_next() -> List<Row> { [@round.pattern.throws] }
 
 fn begin(act: Act, brought_back: Pattern?) {
